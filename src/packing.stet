@@ -1,0 +1,86 @@
+// Packs a message into the parts that the carrier charges for.
+import ./alphabet { Alphabet, Encoding }
+import ./limits { Limit, Limits, Sizes }
+
+pub data Carrier { alphabet: Alphabet, limits: Limits }
+
+pub data Packed { encoding: Encoding, parts: List<Text> }
+
+pub fn Carrier.sizes(self, encoding: Encoding) -> Sizes {
+  match encoding {
+    :basic => @limits.basic
+    :unicode => @limits.unicode
+  }
+}
+
+pub fn Carrier.pack(self, message: Str) -> Packed {
+  // **Joining the parts gives back the exact message.** Each part is a Text, and so holds only
+  // whole characters.
+  claim result.parts.join("") == message
+
+  encoding = @alphabet.encoding(message)
+  Packed { encoding, parts: @pack_as(encoding, message) }
+}
+
+pub fn Carrier.count_parts(self, message: Str) -> Size { @pack(message).parts.size }
+
+pub fn Carrier.pack_as(self, encoding: Encoding, message: Str) -> List<Text> {
+  claim result.join("") == message
+
+  // A message that fits in one part is sent as one.
+  claim if units(@alphabet, encoding, message) <= @sizes(encoding).single {
+    result.size == 1
+  } else {
+    is_packed(@alphabet, encoding, result, @sizes(encoding).multi)
+  }
+
+  sizes = @sizes(encoding)
+  if @alphabet.units(encoding, message) <= sizes.single { return [message] }
+  fill_parts(@alphabet, encoding, message, sizes.multi)
+}
+
+spec fn units(alphabet: Alphabet, encoding: Encoding, text: Str) -> Int {
+  text.chars.remaining().sum(char => alphabet.width(encoding, char))
+}
+
+// No part is over the limit, and none has room for the character that starts the next one.
+spec fn is_packed(alphabet: Alphabet, encoding: Encoding, parts: [Text], limit: Int) -> Bool {
+  (every part in parts { units(alphabet, encoding, part) <= limit })
+    and every i in 1..parts.size { overflows(alphabet, encoding, parts[i - 1], parts[i], limit) }
+}
+
+spec fn overflows(
+  alphabet: Alphabet,
+  encoding: Encoding,
+  part: Str,
+  next: Str,
+  limit: Int,
+) -> Bool {
+  next.chars.remaining().first() is some(char)
+    and units(alphabet, encoding, part) + alphabet.width(encoding, char) > limit
+}
+
+fn fill_parts(alphabet: Alphabet, encoding: Encoding, message: Str, limit: Limit) -> List<Text> {
+  claim result.join("") == message
+  claim is_packed(alphabet, encoding, result, limit)
+
+  var parts = List<Text>(), part = "", room: Int = limit
+  for char in message.chars {
+    invariant parts.join("") + part.bytes + _rest.bytes == message.bytes
+    invariant room >= 0 and units(alphabet, encoding, part) == limit - room
+    invariant is_packed(alphabet, encoding, parts, limit)
+    invariant if parts.last() is some(last) { overflows(alphabet, encoding, last, part, limit) }
+
+    width = alphabet.width(encoding, char)
+    if width > room {
+      parts.push(replace(edit part, ""))
+      room = limit
+    }
+
+    part.push_char(char)
+    room -= width
+  }
+
+  parts.push(part)
+  parts
+}
