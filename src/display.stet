@@ -1,0 +1,35 @@
+// Shows people's text on a terminal.
+import json
+import ./alphabet { Encoding }
+
+// Writes text as a JSON string, so that spaces at its ends and line breaks can be seen, and a
+// control character can't act on the terminal.
+pub fn quoted(text: Str) -> Text {
+  var shown = ""
+  for char in json.quote(text).chars {
+    if not char.is_unsafe_to_print() {
+      shown.push_char(char)
+      continue
+    }
+
+    for unit in "{char}".to_utf16() { shown.add("\\u{unit.hex(4)}") }
+  }
+
+  shown
+}
+
+pub fn parts(count: Int) -> Text { count.with_noun("part", "parts") }
+
+pub fn units(count: Int, encoding: Encoding) -> Text {
+  count.with_noun("{encoding.label} unit", "{encoding.label} units")
+}
+
+test quoted {
+  "Olá 😀 "              => `"Olá 😀 "`
+  "a\n\"b\""             => `"a\n\"b\""`
+  "\u{1b}\u{9b}\u{202e}" => `"\u001b\u009b\u202e"`
+}
+
+test "quoted text reads back exactly" (text: Text) {
+  expect json.decode<Text>(quoted(text)) == text
+}
