@@ -1,0 +1,11 @@
+// A filled template, which remembers where each piece of its text came from.
+
+pub type Origin =
+  | wording       // the template's own text
+  | detail(Text)  // a customer's value for the placeholder of this name
+
+pub data Piece { origin: Origin, text: Text }
+
+pub data Message { pieces: List<Piece> }
+
+pub fn Message.text(self) -> Text { @pieces.map(piece => piece.text).join("") }
