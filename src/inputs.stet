@@ -1,0 +1,63 @@
+// Reads the CSV files of templates and samples.
+import csv
+import ./template { Template }
+
+// A language is kept in lower case. In a sample, an empty one stands for every language.
+pub data Entry { line: Size, name: Text, language: Text, template: Template }
+pub data Sample { name: Text, language: Text, values: Map<Text, Text> }
+
+pub data BadInput { line: Size, reason: Text }
+
+pub fn Sample.suits(self, entry: Entry) -> Bool {
+  @language.is_empty() or @language == entry.language
+}
+
+pub fn templates(text: Str) -> List<Entry> {
+  rows(text, ["template", "language", "text"]).map(row => {
+    template = Template.parse(row.cell("text")) catch e { fail row.error(e.message) }
+    Entry { line: row.line, name: row.cell("template"), language: row.language(), template }
+  })
+}
+
+pub fn samples(text: Str) -> List<Sample> {
+  rows(text, ["sample", "language"]).map(row => {
+    Sample { name: row.cell("sample"), language: row.language(), values: row.cells }
+  })
+}
+
+type Row { line: Size, cells: Map<Text, Text> }
+
+fn Row.cell(self, column: Str) -> Str { @cells.get(column) else panic("the column is required") }
+
+fn Row.language(self) -> Text { @cell("language").trim().lower_ascii() }
+
+fn Row.error(self, reason: Str) -> BadInput { BadInput { line: @line, reason } }
+
+fn rows(text: Str, required: [Str]) -> List<Row> {
+  read_rows(text, required) catch csv.ParseError(e) {
+    fail BadInput { line: e.line, reason: "{e.kind.message()}" }
+  }
+}
+
+fn read_rows(text: Str, required: [Str]) -> List<Row> {
+  // A spreadsheet in Portugal saves with semicolons. Only the header is a fair guide to that, since
+  // messages are full of punctuation.
+  (header, _) = text.trim_start().cut('\n')
+  var reader = csv.named_reader(text, csv.guess_separator(header))
+  reader.rename_columns(name => name.trim())
+  for column in required {
+    if not reader.names.has(column) {
+      fail BadInput { line: reader.line, reason: "there's no column named \"{column}\"" }
+    }
+  }
+
+  var found = List<Row>()
+  while reader.next() {
+    if reader.row.all(cell => cell.is_empty()) { continue }
+    var cells = Map<Text, Text>()
+    for index, name in reader.names { cells[name] = reader.row[index] }
+    found.push(Row { line: reader.line, cells })
+  }
+
+  found
+}

@@ -1,0 +1,31 @@
+test "templates are read by their columns' names" {
+  entries =
+    templates("text, language ,template,owner\n\"Olá,\n\{name} \", PT ,hello,Rui\n,,,\nHi,en,hi,\n")
+  expect entries.map(entry => "{entry.line} {entry.name} {entry.language}")
+    == ["2 hello pt", "5 hi en"]
+
+  expect entries[0].template.fill(Map.of_pairs([("name", "Ana")])).text() == "Olá,\nAna "
+}
+
+test "a spreadsheet's semicolons and byte order mark are understood" {
+  found = samples("\u{feff}sample;language;name\r\nana;;Silva, Ana, Dra.\r\n")
+  expect found.size == 1 and found[0].values.get("name") == "Silva, Ana, Dra."
+}
+
+test "a sample suits its own language, or all if it has none" {
+  entry = templates("template,language,text\nhello,pt,Olá")[0]
+  expect samples("sample,language\na,\nb,PT\nc,en").map(sample => sample.suits(entry))
+    == [true, true, false]
+}
+
+test "a mistake is reported with its line" {
+  expect templates("template,text\n") fails BadInput {
+    line: 1,
+    reason: "there's no column named \"language\"",
+  }
+
+  expect templates("") fails BadInput { line: 1, .. }
+  expect templates("template,language,text\na,pt,ok\nb,pt,\{name\n") fails BadInput { line: 3, .. }
+  expect templates("template,language,text\na,pt,Olá, Ana\n") fails BadInput { line: 2, .. }
+  expect samples("sample,language,name,name\n") fails BadInput { line: 1, .. }
+}
