@@ -18,6 +18,11 @@ pub fn quoted(text: Str) -> Text {
   shown
 }
 
+// Quotes a name only if it isn't safe to print as it is.
+pub fn label(name: Str) -> Text {
+  if name.char_list().any(char => char.is_unsafe_to_print()) { quoted(name) } else { name }
+}
+
 pub fn parts(count: Int) -> Text { count.with_noun("part", "parts") }
 
 pub fn units(count: Int, encoding: Encoding) -> Text {

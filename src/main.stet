@@ -1,9 +1,14 @@
 // Reads the command line and the files that it names, and prints the result.
 import cli
 import io
+import system
 import ./alphabet { Alphabet }
+import ./audit { audit }
+import ./inputs { BadInput }
 import ./limits { Limit, Limits, Sizes }
 import ./packing { Carrier }
+import ./price { Price }
+import ./report
 import ./split
 
 // Counts the paid parts of text messages.
@@ -18,9 +23,17 @@ data Options {
     unicode_multi <= unicode_single, "--unicode-multi is above --unicode-single"
 
 type Command =
-  | split  // pack the message on standard input, and show its parts
+  | split                  // pack the message on standard input, and show its parts
+  | report(ReportOptions)  // fill templates with samples, and compare their costs
+
+data ReportOptions {
+  templates: cli.File,  // a CSV file with the columns template, language and text
+  samples: cli.File,  // a CSV file with the columns sample, language, and one for each placeholder
+  price: Price,  // the price of one part, such as 0.045
+}
 
 Options is cli.Cli { command as "COMMAND" }
+ReportOptions is cli.Cli { templates as "TEMPLATES", samples as "SAMPLES" }
 
 fn Options.limits(self) -> Limits {
   Limits {
@@ -29,12 +42,39 @@ fn Options.limits(self) -> Limits {
   }
 }
 
-type NotUtf8 {}
+type Refusal { message: Text }
+
+fn refusal(file: cli.File, error: BadInput) -> Refusal {
+  Refusal { message: "{file}:{error.line}: {error.reason}" }
+}
+
+fn load<T: Owned>(file: cli.File, parse: fn(Str) -> List<T> fails BadInput) -> List<T> {
+  text = io.read_text(file.path())
+  parse(text) catch e { fail refusal(file, e) }
+}
+
+fn run_split(carrier: Carrier) -> Text {
+  message = io.read_stdin().into_text() else fail Refusal { message: "the message isn't UTF-8" }
+  split.describe(carrier, message)
+}
+
+fn run_report(carrier: Carrier, options: ReportOptions) -> Text {
+  entries = load(options.templates, inputs.templates)
+  samples = load(options.samples, inputs.samples)
+  audits = entries.map(entry => audit(carrier, entry, samples)) catch e {
+    fail refusal(options.templates, e)
+  }
+
+  report.render(audits, options.price) catch price.CostTooLarge(_) {
+    fail Refusal { message: "--price is too large to add up" }
+  }
+}
 
 fn run(options: Options) -> Text {
   carrier = Carrier { alphabet: Alphabet.load(), limits: options.limits() }
   match options.command {
-    :split => split.describe(carrier, io.read_stdin().into_text() else fail NotUtf8 {})
+    :split => run_split(carrier)
+    :report(report_options) => run_report(carrier, report_options)
   }
 }
 
@@ -42,7 +82,7 @@ fn main() -> u8 {
   options = cli.read<Options>("parts") catch e { return cli.report(e) }
   output = run(options) catch e {
     return match e {
-      NotUtf8(_) => io.report(2, "parts: the message isn't UTF-8")
+      Refusal(refused) => io.report(2, "parts: {system.unquoted_line(refused.message)}")
       io.Error(reason) => io.report(2, "parts: {reason}")
     }
   }

@@ -1,7 +1,22 @@
 // These tests run the real main, and the real C module, on a simulated machine.
-import server/scenarios { CommandResult, run_command }
+import server/scenarios { CommandResult, run_command, write_file }
 
-fn with_tool(scene: fn()) { scenarios.run(main, autostart: false, scene) }
+const templates = """
+  template,language,text
+  ready,pt,"Olá \{name}, já está"
+  ready,en,"Hi \{name}, it's ready"
+  """
+
+const samples = """
+  sample,language,name
+  ana,,Ana
+  joao,,João
+  rui,pt,Rui A.😀!
+  """
+
+fn with_tool(scene: fn()) {
+  scenarios.run(main, autostart: false, files: [("t.csv", templates), ("s.csv", samples)], scene)
+}
 
 fn printed(lines: [Str]) -> CommandResult { CommandResult { stdout: lines.join("\n") + "\n" } }
 
@@ -51,5 +66,56 @@ test "a message that isn't UTF-8 is refused" with scenarios {
   with_tool(() => {
     expect run_command("split", input: concat(["Ol", [0xe1]]))
       == CommandResult { exit_code: 2, stderr: "parts: the message isn't UTF-8\n" }
+  })
+}
+
+const small_limits = "--basic-single 20 --basic-multi 18 --unicode-single 12 --unicode-multi 11"
+
+test "report compares the cost of every template with every sample that suits it" with scenarios {
+  with_tool(() => {
+    expect run_command("report t.csv s.csv --price 0.045 {small_limits}") == printed([
+      "ready (pt)",
+      "  ana: 2 parts, 16 Unicode units, 0.090",
+      "  joao: 2 parts, 17 Unicode units, 0.090",
+      "  rui: 3 parts, 22 Unicode units, 0.135 (old estimate: 2 parts)",
+      "",
+      "ready (en)",
+      "  ana: 1 part, 18 basic units, 0.045",
+      "  joao: 2 parts, 19 Unicode units, 0.090",
+      "",
+      "template  language  messages  parts  old estimate   cost",
+      "ready     pt               3      7         0.270  0.315",
+      "ready     en               2      3         0.135  0.135",
+      "total                      5     10         0.405  0.450",
+    ])
+  })
+}
+
+fn refused(message: Str) -> CommandResult {
+  CommandResult { exit_code: 2, stderr: "parts: {message}\n" }
+}
+
+test "report names the file and the line of a mistake" with scenarios {
+  with_tool(() => {
+    command = "report t.csv s.csv --price 1"
+    write_file("s.csv", "sample,language,nome\nana,,Ana")
+    expect run_command(command) == refused(`t.csv:2: the samples have no column for {name}`)
+
+    write_file("s.csv", "sample,language,name\nana,pt,Ana")
+    expect run_command(command) == refused(`t.csv:3: no sample suits the language "en"`)
+
+    write_file("s.csv", "name\nAna")
+    expect run_command(command) == refused(`s.csv:1: there's no column named "sample"`)
+
+    expect run_command("report x.csv s.csv --price 1") == refused(`"x.csv": no such file or folder`)
+  })
+}
+
+test "a price that makes no sense is refused" with scenarios {
+  with_tool(() => {
+    expect_usage_error("report t.csv s.csv", "--price")
+    expect_usage_error("report t.csv s.csv --price -1", "can't be negative")
+    expect_usage_error("report t.csv s.csv --price 0.0000001", "--price")
+    expect_usage_error("report t.csv s.csv --price 9000000000000", "too large to add up")
   })
 }
