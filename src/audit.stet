@@ -1,11 +1,19 @@
 // Fills each template with each sample that suits it, and measures the messages.
 import ./alphabet { Encoding }
+import ./causes { Cause }
 import ./inputs { BadInput, Entry, Sample }
 import ./legacy { Legacy }
 import ./message { Message }
 import ./packing { Carrier }
 
-pub data Finding { sample: Text, encoding: Encoding, units: Int, parts: Size, estimate: Size }
+pub data Finding {
+  sample: Text,
+  encoding: Encoding,
+  units: Int,
+  parts: Size,
+  estimate: Size,
+  causes: List<Cause>,
+}
 
 pub data Audit { template: Text, language: Text, findings: List<Finding> }
 
@@ -37,5 +45,6 @@ fn measure(carrier: Carrier, sample: Str, message: Message) -> Finding {
     units: carrier.alphabet.units(packed.encoding, text),
     parts: packed.parts.size,
     estimate: Legacy.estimate_parts(text.char_list(), carrier.limits),
+    causes: causes.find(carrier, message),
   }
 }

@@ -1,5 +1,6 @@
 // Shows people's text on a terminal.
 import json
+import unicode
 import ./alphabet { Encoding }
 
 // Writes text as a JSON string, so that spaces at its ends and line breaks can be seen, and a
@@ -21,6 +22,14 @@ pub fn quoted(text: Str) -> Text {
 // Quotes a name only if it isn't safe to print as it is.
 pub fn label(name: Str) -> Text {
   if name.char_list().any(char => char.is_unsafe_to_print()) { quoted(name) } else { name }
+}
+
+// Punctuation has look-alikes, such as ’ and ', so it gets its code too. A space or a lone accent
+// can't be seen, and gets only that.
+pub fn character(char: Char) -> Text {
+  code = "U+{Int(char).hex(4).upper_ascii()}"
+  if unicode.is_letter(char) { return "{char}" }
+  if unicode.is_punctuation_or_symbol(char) { "{char} ({code})" } else { code }
 }
 
 pub fn parts(count: Int) -> Text { count.with_noun("part", "parts") }

@@ -76,12 +76,17 @@ test "report compares the cost of every template with every sample that suits it
     expect run_command("report t.csv s.csv --price 0.045 {small_limits}") == printed([
       "ready (pt)",
       "  ana: 2 parts, 16 Unicode units, 0.090",
+      `    1 part with plain letters for á in the wording`,
       "  joao: 2 parts, 17 Unicode units, 0.090",
+      `    1 part with plain letters for á in the wording; ã in {name}`,
       "  rui: 3 parts, 22 Unicode units, 0.135 (old estimate: 2 parts)",
+      `    2 parts with plain letters for á in the wording; 😀 (U+1F600) in {name}`,
+      `    2 parts without the length of {name} (9 units)`,
       "",
       "ready (en)",
       "  ana: 1 part, 18 basic units, 0.045",
       "  joao: 2 parts, 19 Unicode units, 0.090",
+      `    1 part with plain letters for ã in {name}`,
       "",
       "template  language  messages  parts  old estimate   cost",
       "ready     pt               3      7         0.270  0.315",

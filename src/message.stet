@@ -1,8 +1,16 @@
 // A filled template, which remembers where each piece of its text came from.
+import ./display
 
 pub type Origin =
   | wording       // the template's own text
   | detail(Text)  // a customer's value for the placeholder of this name
+
+pub fn Origin.describe(self) -> Text {
+  match self {
+    :wording => "the wording"
+    :detail(name) => "\{{display.label(name)}}"
+  }
+}
 
 pub data Piece { origin: Origin, text: Text }
 

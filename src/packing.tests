@@ -1,11 +1,8 @@
+import ./helpers { standard_carrier }
 import ./legacy
 
-fn standard() -> Carrier {
-  Carrier { alphabet: Alphabet.load(), limits: limits.standard }
-}
-
 fn part_lengths(message: Str) -> List<Int> {
-  standard().pack(message).parts.map(part => part.char_count())
+  standard_carrier().pack(message).parts.map(part => part.char_count())
 }
 
 test part_lengths {
@@ -25,7 +22,7 @@ test part_lengths {
 }
 
 test "a two-unit character on a boundary moves whole to the next part" {
-  carrier = standard()
+  carrier = standard_carrier()
   before = "a".repeat(152)
   expect carrier.pack("{before}€{before}")
     == Packed { encoding: :basic, parts: [before, "€" + "a".repeat(151), "a"] }

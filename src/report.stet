@@ -22,7 +22,9 @@ fn describe(finding: Finding, price: Price) -> Text {
     output.add(" (old estimate: {display.parts(finding.estimate)})")
   }
 
-  output + "\n"
+  output.add("\n")
+  for cause in finding.causes { output.add("    {cause.describe()}\n") }
+  output
 }
 
 data Totals { messages: Int = 0, parts: Int = 0, estimate: Int = 0 }
