@@ -3,11 +3,13 @@ import ./display
 
 pub type Origin =
   | wording       // the template's own text
+  | code          // a reference code that's typed into the template
   | detail(Text)  // a customer's value for the placeholder of this name
 
 pub fn Origin.describe(self) -> Text {
   match self {
     :wording => "the wording"
+    :code => "a code in the template"
     :detail(name) => "\{{display.label(name)}}"
   }
 }

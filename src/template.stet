@@ -1,5 +1,6 @@
 // Templates such as "Olá {name}", where {{ and }} stand for single braces.
 import ./message { Message, Origin, Piece }
+import ./words
 
 pub table SyntaxError | message: Str {
   unclosed            | "a \{ isn't closed (write \{\{ for a brace)"
@@ -31,12 +32,18 @@ pub fn Template.parse(source: Str) -> Template {
     if name.has('{') { fail SyntaxError.unclosed }
     if name.is_blank() { fail SyntaxError.unnamed }
 
-    pieces.push(Piece { origin: :wording, text: replace(edit wording, "") })
+    pieces += words.find_codes(
+      wording,
+      follows_detail: not pieces.is_empty(),
+      precedes_detail: true,
+    )
+    wording.clear()
     pieces.push(Piece { origin: :detail(name.trim()), text: "" })
     rest = after
   }
 
-  pieces.push(Piece { origin: :wording, text: wording + rest })
+  wording.add(rest)
+  pieces += words.find_codes(wording, follows_detail: not pieces.is_empty(), precedes_detail: false)
   Template { pieces }
 }
 
@@ -53,7 +60,7 @@ pub fn Template.fill(self, values: Map<Text, Text>) -> Message {
   for piece in @pieces {
     text = match piece.origin {
       :detail(name) => values.get(name) else fail MissingValue { name }
-      :wording => piece.text
+      :wording | :code => piece.text
     }
 
     pieces.push(Piece { origin: piece.origin, text })

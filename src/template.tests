@@ -25,3 +25,16 @@ test "any wording comes through, once its braces are doubled" (before: Text, aft
   escaped = [before, after].map(text => text.replace(`{`, `{{`).replace(`}`, `}}`))
   expect filled(escaped.join(`{name}`)) == "{before}João{after}"
 }
+
+fn codes(source: Str) -> List<Text> {
+  Template.parse(source).pieces.filter(piece => piece.origin is :code).map(piece => piece.text)
+}
+
+test codes {
+  `Use VERÃO25 ou ação-7/b, já`  => ["VERÃO25", "ação-7/b"]
+  "VERA\u{303}O\u{2011}25"       => ["VERA\u{303}O\u{2011}25"]
+  `Olá AÇÃO-{number}/São fim`    => ["AÇÃO-", "/São"]
+  `{a}Ã{b}`                      => ["Ã"]
+  `Olá “{name}”, são 25€ até já` => []
+  `2ª via, nº{number}`           => []
+}
