@@ -1,0 +1,44 @@
+import ./helpers { filled }
+
+const approved = [
+  Substitution { from: "ã", to: "a" },
+  Substitution { from: "Ã", to: "A" },
+  Substitution { from: "não", to: "n" },
+  Substitution { from: "para", to: "p/" },
+  Substitution { from: "para já", to: "agora" },
+  Substitution { from: "e", to: "ã" },
+  Substitution { from: "❤", to: "" },
+]
+
+fn reworded(source: Str) -> Text { apply(approved, filled(source, "João", "para-Ã")).text() }
+
+test reworded {
+  "são irmãos"            => "sao irmaos"
+  "não, anão"             => "n, anao"
+  "para para já"          => "p/ agora"
+  "parar apara x.pt/para" => "parar apara x.pt/para"
+  "e"                     => "ã"
+  "e\u{301} ❤\u{fe0f} ❤." => "e\u{301} ❤\u{fe0f} ."
+}
+
+test "names and codes stay as they are" {
+  expect reworded(`ã {name} ã {code} ã`) == "a João a para-Ã a"
+  expect reworded(`VERÃO VERÃO25 VERÃO-{code}`) == "VERAO VERÃO25 VERÃO-para-Ã"
+}
+
+test "a pattern doesn't reach into a detail" {
+  across = [Substitution { from: "Sr. João", to: "J" }]
+  expect apply(across, filled(`Sr. {name}`, "João")).text() == "Sr. João"
+}
+
+test "whatever is approved, the details are still in the text" (
+  substitutions: List<Substitution>,
+  name: Text,
+  code: Text,
+) {
+  hostile = substitutions
+    + "{name}{code}".char_list().map(char => { Substitution { from: "{char}", to: "" } })
+
+  text = apply(hostile, filled(`{name}, olá {code}`, name, code)).text()
+  expect text.starts_with(name) and text.ends_with(code) and text.size >= name.size + code.size
+}
