@@ -1,16 +1,18 @@
-// Reads the CSV files of templates and samples.
+// Reads the CSV files of templates, samples and approved substitutions.
 import csv
+import ./substitution { Pattern, Substitution }
 import ./template { Template }
 
-// A language is kept in lower case. In a sample, an empty one stands for every language.
+// A language is kept in lower case. In a sample or an approval, an empty one stands for every
+// language.
 pub data Entry { line: Size, name: Text, language: Text, template: Template }
 pub data Sample { name: Text, language: Text, values: Map<Text, Text> }
+pub data Approval { language: Text, substitution: Substitution }
 
 pub data BadInput { line: Size, reason: Text }
 
-pub fn Sample.suits(self, entry: Entry) -> Bool {
-  @language.is_empty() or @language == entry.language
-}
+// Whether a sample or an approval for this language applies to the template.
+pub fn Entry.is_in(self, language: Str) -> Bool { language.is_empty() or language == @language }
 
 pub fn templates(text: Str) -> List<Entry> {
   rows(text, ["template", "language", "text"]).map(row => {
@@ -22,6 +24,13 @@ pub fn templates(text: Str) -> List<Entry> {
 pub fn samples(text: Str) -> List<Sample> {
   rows(text, ["sample", "language"]).map(row => {
     Sample { name: row.cell("sample"), language: row.language(), values: row.cells }
+  })
+}
+
+pub fn approvals(text: Str) -> List<Approval> {
+  rows(text, ["language", "from", "to"]).map(row => {
+    from = Pattern.of(row.cell("from")) else fail row.error("\"from\" is empty")
+    Approval { language: row.language(), substitution: Substitution { from, to: row.cell("to") } }
   })
 }
 

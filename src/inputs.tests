@@ -14,7 +14,7 @@ test "a spreadsheet's semicolons and byte order mark are understood" {
 
 test "a sample suits its own language, or all if it has none" {
   entry = templates("template,language,text\nhello,pt,Olá")[0]
-  expect samples("sample,language\na,\nb,PT\nc,en").map(sample => sample.suits(entry))
+  expect samples("sample,language\na,\nb,PT\nc,en").map(sample => entry.is_in(sample.language))
     == [true, true, false]
 }
 
@@ -28,4 +28,11 @@ test "a mistake is reported with its line" {
   expect templates("template,language,text\na,pt,ok\nb,pt,\{name\n") fails BadInput { line: 3, .. }
   expect templates("template,language,text\na,pt,Olá, Ana\n") fails BadInput { line: 2, .. }
   expect samples("sample,language,name,name\n") fails BadInput { line: 1, .. }
+}
+
+test "a substitution's spaces count, and only its replacement may be empty" {
+  expect approvals("language,from,to\n,\u{a0}, \npt,😀,").map(approval => approval.substitution)
+    == [Substitution { from: "\u{a0}", to: " " }, Substitution { from: "😀", to: "" }]
+
+  expect approvals("language,from,to\npt,,a") fails BadInput { line: 2, .. }
 }

@@ -30,10 +30,14 @@ data ReportOptions {
   templates: cli.File,  // a CSV file with the columns template, language and text
   samples: cli.File,  // a CSV file with the columns sample, language, and one for each placeholder
   price: Price,  // the price of one part, such as 0.045
+  approved: cli.File?,  // a CSV file of substitutions, with the columns language, from and to
 }
 
 Options is cli.Cli { command as "COMMAND" }
-ReportOptions is cli.Cli { templates as "TEMPLATES", samples as "SAMPLES" }
+
+ReportOptions is cli.Cli {
+  templates as "TEMPLATES", samples as "SAMPLES", approved as "--approved FILE"
+}
 
 fn Options.limits(self) -> Limits {
   Limits {
@@ -61,7 +65,8 @@ fn run_split(carrier: Carrier) -> Text {
 fn run_report(carrier: Carrier, options: ReportOptions) -> Text {
   entries = load(options.templates, inputs.templates)
   samples = load(options.samples, inputs.samples)
-  audits = entries.map(entry => audit(carrier, entry, samples)) catch e {
+  approvals = if options.approved is some(file) { load(file, inputs.approvals) } else { [] }
+  audits = entries.map(entry => audit(carrier, entry, samples, approvals)) catch e {
     fail refusal(options.templates, e)
   }
 

@@ -88,11 +88,44 @@ test "report compares the cost of every template with every sample that suits it
       "  joao: 2 parts, 19 Unicode units, 0.090",
       `    1 part with plain letters for ã in {name}`,
       "",
-      "template  language  messages  parts  old estimate   cost",
-      "ready     pt               3      7         0.270  0.315",
-      "ready     en               2      3         0.135  0.135",
-      "total                      5     10         0.405  0.450",
+      "template  language  messages  parts  old estimate   cost  if substituted",
+      "ready     pt               3      7         0.270  0.315           0.315",
+      "ready     en               2      3         0.135  0.135           0.135",
+      "total                      5     10         0.405  0.450           0.450",
     ])
+  })
+}
+
+test "report suggests only what's approved for the template's language" with scenarios {
+  with_tool(() => {
+    write_file(
+      "t.csv",
+      "template,language,text\nready,pt,Olá \{name} está\nready,es,Olá \{name} está",
+    )
+    write_file("s.csv", "sample,language,name\nana,,Anita\nbras,pt,Sá Sá")
+    write_file("a.csv", "language,from,to\npt,á,a\n,ã,a")
+    expect run_command("report t.csv s.csv --price 0.05 --approved a.csv {small_limits}")
+      == printed([
+        "ready (pt)",
+        "  ana: 2 parts, 14 Unicode units, 0.10",
+        "    1 part with plain letters for á in the wording",
+        `    1 part without the length of {name} (5 units)`,
+        `    save 1 part (0.05) with "á" → "a"`,
+        `      "Ola Anita esta"`,
+        "  bras: 2 parts, 14 Unicode units, 0.10",
+        `    1 part with plain letters for á in the wording; á in {name}`,
+        `    1 part without the length of {name} (5 units)`,
+        "",
+        "ready (es)",
+        "  ana: 2 parts, 14 Unicode units, 0.10",
+        "    1 part with plain letters for á in the wording",
+        `    1 part without the length of {name} (5 units)`,
+        "",
+        "template  language  messages  parts  old estimate  cost  if substituted",
+        "ready     pt               2      4          0.20  0.20            0.15",
+        "ready     es               1      2          0.10  0.10            0.10",
+        "total                      3      6          0.30  0.30            0.25",
+      ])
   })
 }
 

@@ -24,15 +24,26 @@ fn describe(finding: Finding, price: Price) -> Text {
 
   output.add("\n")
   for cause in finding.causes { output.add("    {cause.describe()}\n") }
+  if finding.suggestion is some(suggestion) {
+    saved = finding.parts - suggestion.parts
+    changes = suggestion.substitutions.map(substitution => {
+      "{display.quoted(substitution.from)} → {display.quoted(substitution.to)}"
+    })
+
+    output.add("    save {display.parts(saved)} ({cost(price, saved)}) with {changes.join(", ")}\n")
+    output.add("      {display.quoted(suggestion.message.text())}\n")
+  }
+
   output
 }
 
-data Totals { messages: Int = 0, parts: Int = 0, estimate: Int = 0 }
+data Totals { messages: Int = 0, parts: Int = 0, estimate: Int = 0, suggested: Int = 0 }
 
 fn Totals.add(edit self, finding: Finding) {
   @messages += 1
   @parts += finding.parts
   @estimate += finding.estimate
+  @suggested += (finding.suggestion?.parts else finding.parts)
 }
 
 fn Totals.row(self, template: Str, language: Str, price: Price) -> List<Text> {
@@ -43,12 +54,13 @@ fn Totals.row(self, template: Str, language: Str, price: Price) -> List<Text> {
     "{@parts}",
     cost(price, @estimate),
     cost(price, @parts),
+    cost(price, @suggested),
   ]
 }
 
 fn cost_table(audits: [Audit], price: Price) -> Text {
   var rows: List<List<Text>> = [
-    ["template", "language", "messages", "parts", "old estimate", "cost"],
+    ["template", "language", "messages", "parts", "old estimate", "cost", "if substituted"],
   ]
   var overall = Totals {}
   for audit in audits {
@@ -62,5 +74,5 @@ fn cost_table(audits: [Audit], price: Price) -> Text {
   }
 
   rows.push(overall.row("total", "", price))
-  unicode.format_table(rows, [:left, :left, :right, :right, :right, :right])
+  unicode.format_table(rows, [:left, :left, :right, :right, :right, :right, :right])
 }
