@@ -9,3 +9,8 @@ diff - out <<'END'
 2 [4] "€de"
 3 [1] "f"
 END
+
+example=$(dirname "$0")/../example
+"$PROGRAM" report "$example/templates.csv" "$example/samples.csv" \
+  --price 0.045 --approved "$example/approved.csv" > out
+diff "$example/report.txt" out

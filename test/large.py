@@ -1,0 +1,42 @@
+#!/usr/bin/env python3
+# Runs the built program on large inputs, and measures its parts with Python's own UTF-16 encoder.
+import json
+import os
+import random
+import subprocess
+
+
+def run(*arguments, stdin=""):
+    command = [os.environ["PROGRAM"], *arguments]
+    done = subprocess.run(command, input=stdin.encode(), stdout=subprocess.PIPE, check=True)
+    return done.stdout.decode().rstrip("\n").split("\n")
+
+
+def write(name, lines):
+    with open(name, "w", encoding="utf-8") as file:
+        file.write("\n".join(lines))
+
+
+def check_split(letters, limit, units):
+    message = "".join(random.Random(1).choices(letters, k=1_000_000))
+    parts = [json.loads(line.split(" ", 2)[2]) for line in run("split", stdin=message)[1:]]
+    assert "".join(parts) == message
+    assert all(units(part) <= limit for part in parts)
+    assert all(units(part + following[0]) > limit for part, following in zip(parts, parts[1:]))
+
+
+check_split('aé €"\r\n', 153, lambda text: len(text) + text.count("€"))
+check_split("aã€😀\0\u202e\ufeff\U0010ff80", 67, lambda text: len(text.encode("utf-16-le")) // 2)
+
+# 100 templates by 200 samples. Every message takes 2 parts, and half of them can be brought to 1.
+text = "Olá {name} a sua encomenda já está disponível para levantamento na estação do Rossio"
+write("t.csv", ["template,language,text"] + [f"t{n},pt,{text}" for n in range(100)])
+write("s.csv", ["sample,language,name"] + [f"s{n},,{('Ana', 'João')[n % 2]}" for n in range(200)])
+write("a.csv", ["language,from,to"] + [f",{a},{b}" for a, b in zip("áâãçêíóôõú", "aaaceiooou")])
+report = ["report", "t.csv", "s.csv", "--price", "0.05", "--approved", "a.csv"]
+assert run(*report)[-1].split() == ["total", "20000", "40000", "2000.00", "2000.00", "1500.00"]
+
+# One template of 201,000 characters.
+write("t.csv", ["template,language,text", "long,pt," + "já " * 67_000])
+write("s.csv", ["sample,language", "only,"])
+assert run(*report)[-1].split() == ["total", "1", "3000", "150.00", "150.00", "65.70"]
