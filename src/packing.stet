@@ -17,6 +17,8 @@ pub fn Carrier.pack(self, message: Str) -> Packed {
   // **Joining the parts gives back the exact message.** Each part is a Text, and so holds only
   // whole characters.
   claim result.parts.join("") == message
+  claim result.encoding == @alphabet.encoding(message)
+  claim result.parts == @pack_as(result.encoding, message)
 
   encoding = @alphabet.encoding(message)
   Packed { encoding, parts: @pack_as(encoding, message) }
