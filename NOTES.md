@@ -15,3 +15,25 @@
 4. A suggestion never touches a customer's name or a reference code.
 5. A suggestion uses only approved substitutions, and really saves a part.
 6. Characters are classified by the old C module, and by nothing else.
+
+## Other rules
+- An empty message costs one part.
+- A limit is at least 2, and a longer message's limit can't be above that of a single part.
+- Text is never trimmed or normalized. An accent that's typed apart from its letter is outside the
+  basic alphabet, and a substitution for "ã" doesn't match it.
+- A letter and a separate accent, or an emoji that's made of several characters, may be cut between
+  those characters. The phone joins them again.
+- Languages are compared whole, ignoring case, so "pt" doesn't cover "pt-BR".
+- A template is refused if no sample suits it, or if a placeholder has no column. An empty cell is
+  an empty value.
+- A word of a template is a code if it mixes letters and digits, or is attached to a placeholder.
+  Hyphens, underscores and slashes are part of a word, and ª and º aren't.
+- A substitution is case-sensitive, and applies throughout the wording. One character matches
+  anywhere, and anything longer only as whole words. The longest match wins, and a replacement isn't
+  replaced again.
+- A suggestion lists only the substitutions that its saving needs. It's for one sample's message, and
+  the column "if substituted" gives each message its own suggestion.
+- Characters are blamed if plain letters in their place would save a part, and details if the
+  message would take fewer parts without them, in the same encoding. Both can be blamed at once.
+- A line shows the old estimate only if it's wrong. The table counts each message once.
+- A price has at most six places, and costs are never rounded.
