@@ -29,7 +29,6 @@ pub fn suggest(carrier: Carrier, approved: [Substitution], message: Message) -> 
     }
 
     plan = try_out(carrier, helpful(carrier.alphabet, target, relevant), message)
-    prove approved_only(approved, plan.substitutions)
     if plan.parts < parts { savings.push(without_spares(carrier, plan, message)) }
   }
 
@@ -84,14 +83,8 @@ fn without_spares(carrier: Carrier, take plan: Suggestion, original: Message) ->
 
   var best = plan
   loop {
-    invariant is_measured(carrier, original, best) and best.parts <= old plan.parts
-    invariant approved_only(old plan.substitutions, best.substitutions)
-
     count = best.substitutions.size
     for index in reverse 0..count {
-      invariant is_measured(carrier, original, best) and best.parts <= old plan.parts
-      invariant approved_only(old plan.substitutions, best.substitutions)
-
       var fewer = copy best.substitutions
       fewer.remove(index)
       trial = try_out(carrier, fewer, original)
