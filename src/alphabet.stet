@@ -14,6 +14,15 @@ pub type Width = Int where 1 <= it <= 2
 pub type Alphabet { basic: Set<Char>, extension: Set<Char> }
 
 pub fn Alphabet.load() -> Alphabet {
+  // **Each character has the class that the C module gave it.**
+  claim any Legacy.repertoire() returned given {
+    every char: Char {
+      (result.class(char) is :basic) == given.basic.has(char)
+        and (result.class(char) is :outside)
+          == not (given.basic.has(char) or given.extension.has(char))
+    }
+  }
+
   repertoire = Legacy.repertoire()
   Alphabet { basic: Set.of(repertoire.basic), extension: Set.of(repertoire.extension) }
 }
@@ -24,7 +33,12 @@ pub fn Alphabet.class(self, char: Char) -> Class {
 
 // One character outside the alphabet is enough to make the whole message Unicode.
 pub fn Alphabet.encoding(self, message: Str) -> Encoding {
+  claim (result is :unicode) == any char in message.chars { @class(char) is :outside }
+
   for char in message.chars {
+    invariant message.chars.remaining().any(each => @class(each) is :outside)
+      == _rest.chars.remaining().any(each => @class(each) is :outside)
+
     if @class(char) is :outside { return :unicode }
   }
 
@@ -43,5 +57,34 @@ pub fn Alphabet.width(self, encoding: Encoding, char: Char) -> Width {
 }
 
 pub fn Alphabet.units(self, encoding: Encoding, text: Str) -> Int {
+  claim result == match encoding {
+    :basic => text.char_count() + text.chars.remaining().count(char => @class(char) is :extension)
+    :unicode => text.utf16_size()
+  }
+
+  proof unicode_widths_add_up(self, text)
+  proof basic_widths_add_up(self, text.chars.remaining())
   text.char_list().sum(char => @width(encoding, char))
+}
+
+proof fn basic_widths_add_up(alphabet: Alphabet, chars: [Char]) {
+  claim chars.sum(char => alphabet.width(:basic, char))
+    == chars.size + chars.count(char => alphabet.class(char) is :extension)
+}
+
+proof fn unicode_widths_add_up(alphabet: Alphabet, text: Str) {
+  decreases text.size
+  claim text.chars.remaining().sum(char => alphabet.width(:unicode, char))
+    == utf16_of_utf8(text).size
+
+  if text.size > 0 {
+    rest = text[utf8_width(text.bytes[0])..]
+    unicode_widths_add_up(alphabet, rest)
+    prove utf16_of_utf8(text) == utf16_of(utf8_point(text, 0)) + utf16_of_utf8(rest) by {
+      unfold utf16_of_utf8(text) 1
+    }
+
+    prove text.chars.remaining()[1..] == rest.chars.remaining()
+    prove Int(text.chars.remaining()[0]) == utf8_point(text, 0)
+  }
 }

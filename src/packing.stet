@@ -20,6 +20,12 @@ pub fn Carrier.pack(self, message: Str) -> Packed {
   claim result.encoding == @alphabet.encoding(message)
   claim result.parts == @pack_as(result.encoding, message)
 
+  // **No part is over its size limit.**
+  claim match result.encoding {
+    :basic => is_within(@alphabet, :basic, result.parts, @limits.basic)
+    :unicode => is_within(@alphabet, :unicode, result.parts, @limits.unicode)
+  }
+
   encoding = @alphabet.encoding(message)
   Packed { encoding, parts: @pack_as(encoding, message) }
 }
@@ -43,6 +49,11 @@ pub fn Carrier.pack_as(self, encoding: Encoding, message: Str) -> List<Text> {
 
 spec fn units(alphabet: Alphabet, encoding: Encoding, text: Str) -> Int {
   text.chars.remaining().sum(char => alphabet.width(encoding, char))
+}
+
+spec fn is_within(alphabet: Alphabet, encoding: Encoding, parts: [Text], sizes: Sizes) -> Bool {
+  limit = if parts.size == 1 { sizes.single } else { sizes.multi }
+  parts.size >= 1 and every part in parts { units(alphabet, encoding, part) <= limit }
 }
 
 // No part is over the limit, and none has room for the character that starts the next one.
