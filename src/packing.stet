@@ -1,4 +1,6 @@
 // Packs a message into the parts that the carrier charges for.
+part proofs/fewest_parts
+
 import ./alphabet { Alphabet, Encoding }
 import ./limits { Limit, Limits, Sizes }
 
@@ -28,6 +30,28 @@ pub fn Carrier.pack(self, message: Str) -> Packed {
 
   encoding = @alphabet.encoding(message)
   Packed { encoding, parts: @pack_as(encoding, message) }
+}
+
+// **We never count more parts than the message needs.** No other way of cutting it between
+// characters keeps to the limits with fewer.
+pub proof fn no_cutting_needs_fewer(carrier: Carrier, message: Str, cuts: [Text]) {
+  require cuts.join("") == message
+
+  spec encoding = carrier.alphabet.encoding(message)
+  claim if is_within(carrier.alphabet, encoding, cuts, carrier.sizes(encoding)) {
+    carrier.count_parts(message) <= cuts.size
+  }
+
+  if carrier.pack(message) returns packed {
+    same_text_same_chars(packed.parts, message)
+    same_text_same_chars(cuts, message)
+    limit = carrier.sizes(encoding).multi
+    if cuts.size > 1
+        and is_within(carrier.alphabet, encoding, cuts, carrier.sizes(encoding))
+        and packed.parts.size > 1 {
+      full_parts_stay_ahead(carrier.alphabet, encoding, packed.parts, cuts, limit, [])
+    }
+  }
 }
 
 pub fn Carrier.count_parts(self, message: Str) -> Size { @pack(message).parts.size }
