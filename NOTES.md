@@ -3,8 +3,9 @@
 ## Open questions
 - **How is a name or a reference code recognized?** SPEC.md doesn't say. Every value that fills a
   placeholder is protected, whatever its column is called. So is a word of the template that looks
-  like a code. A name, or a code with no digit, that's typed straight into a template can't be told
-  from other words, and has to be made a placeholder.
+  like a code, by the rule below. These can't be told from other words if they're typed straight
+  into a template, and have to be made placeholders: a name, a code with no digit, a plain number
+  such as 20417, a code with a space in it such as AÇÃO 25, and a sign at either end of a code.
 - **Which basic alphabet does the carrier use?** We assume GSM 03.38 with its extension table, and
   without the Portuguese shift tables. With those, á, ã and ç would be cheap.
 
@@ -26,8 +27,10 @@
 - Languages are compared whole, ignoring case, so "pt" doesn't cover "pt-BR".
 - A template is refused if no sample suits it, or if a placeholder has no column. An empty cell is
   an empty value.
-- A word of a template is a code if it mixes letters and digits, or is attached to a placeholder.
-  Hyphens, underscores and slashes are part of a word, and ª and º aren't.
+- A word of a template runs from one space to the next, without the punctuation and symbols at its
+  ends. Hyphens, underscores and slashes count as letters there, and ª and º don't. It's a code if it
+  has a digit and isn't a plain number, so 9–18 is one too, or if it's attached to a placeholder.
+  ’s, d’, l’, L’, nº, Nº, n.º and N.º stay wording beside a placeholder.
 - A substitution is case-sensitive, and applies throughout the wording. One character matches
   anywhere, and anything longer only as whole words. The longest match wins, and a replacement isn't
   replaced again.

@@ -31,6 +31,13 @@ test "a name that needs Unicode isn't changed to save a part" {
   expect suggested(`Olá {name}` + dots(80), "João") == "nothing"
 }
 
+test "a code with punctuation in it isn't changed to save a part" {
+  capitals = [Substitution { from: "Ã", to: "A" }]
+  code = each("AÇÃO.25", "AÇÃO#25", `AÇÃO#{code}`)
+  expect suggest(standard_carrier(), capitals, filled("{code} " + dots(80), code: "25")) is none
+  expect suggest(standard_carrier(), capitals, filled("AÇÃO " + dots(80))) is not none
+}
+
 test "a message that stays in Unicode can still be shortened" {
   expect suggested(`Olá {name}…😀` + dots(61), "João") == "1: 😀>"
 }

@@ -31,10 +31,26 @@ fn codes(source: Str) -> List<Text> {
 }
 
 test codes {
-  `Use VERÃO25 ou ação-7/b, já`  => ["VERÃO25", "ação-7/b"]
-  "VERA\u{303}O\u{2011}25"       => ["VERA\u{303}O\u{2011}25"]
-  `Olá AÇÃO-{number}/São fim`    => ["AÇÃO-", "/São"]
-  `{a}Ã{b}`                      => ["Ã"]
-  `Olá “{name}”, são 25€ até já` => []
-  `2ª via, nº{number}`           => []
+  `Use VERÃO25 ou ação-7/b, já`                => ["VERÃO25", "ação-7/b"]
+  "VERA\u{303}O\u{2011}25"                     => ["VERA\u{303}O\u{2011}25"]
+  `Olá AÇÃO-{number}/São fim`                  => ["AÇÃO-", "/São"]
+  `{a}Ã{b}`                                    => ["Ã"]
+  `Olá “{name}”, são 25€ até já`               => []
+  `2ª via, nº{number}`                         => []
+  "Use AÇÃO.25 ou “AÇÃO#25”."                  => ["AÇÃO.25", "AÇÃO#25"]
+  "(1ºVERÃO) 25.AÇÃO.SÃO…"                     => ["1ºVERÃO", "25.AÇÃO.SÃO"]
+  "123\u{2011}456 AÇÃO 25 1\u{fe0f}\u{20e3}"   => ["123\u{2011}456"]
+  "Ã25\u{20e3}!"                               => ["Ã25\u{20e3}"]
+  `“AÇÃO#{a}–{b}.Ã”`                           => ["AÇÃO#", "–", ".Ã"]
+  `{name}’s, d’{name} n.º{a} VERÃO’{a}`        => ["VERÃO’"]
+  "❤\u{fe0f}\{name}!❤\u{fe0f} \{name}\u{303}." => ["\u{303}"]
+}
+
+test "any character but a space joins the groups of a code" {
+  for point in 0..0x3100 {
+    joiner = Char.of(u32(point)) else panic("these are all characters")
+    if joiner.is_space() or joiner is '{' | '}' { continue }
+    expect codes("já AÇÃO{joiner}25, já") == ["AÇÃO{joiner}25"]
+    expect codes("já AÇÃO{joiner}\{number}{joiner}Ã, já") == ["AÇÃO{joiner}", "{joiner}Ã"]
+  }
 }

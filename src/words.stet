@@ -2,31 +2,40 @@
 import unicode
 import ./message { Piece }
 
-// Hyphens, underscores and slashes join the groups of a code. The ordinal signs of "2ª" and "nº"
-// count as punctuation, though Unicode calls them letters.
-pub fn is_word_char(char: Char) -> Bool {
+pub fn is_word_char(char: Char) -> Bool { is_base(char) or is_mark(char) }
+
+// What a word can start with. That includes hyphens, underscores and slashes. The ordinal signs of
+// "2ª" and "nº" count as punctuation, though Unicode calls them letters.
+fn is_base(char: Char) -> Bool {
   if char is 'ª' | 'º' { return false }
   if char is '-' | '\u{2010}' | '\u{2011}' | '_' | '/' { return true }
-  unicode.is_letter(char)
-    or unicode.is_digit(char)
-    or unicode.category(char) is :nonspacing_mark | :spacing_mark
+  unicode.is_letter(char) or unicode.is_digit(char)
 }
 
-fn mixes_letters_and_digits(word: [Char]) -> Bool {
-  word.any(unicode.is_letter) and word.any(unicode.is_digit)
+fn is_mark(char: Char) -> Bool {
+  unicode.category(char) is :nonspacing_mark | :spacing_mark | :enclosing_mark
 }
 
-// Divides the text between two placeholders into wording and codes. A word is a code if it mixes
-// letters and digits, as in VERÃO25, or is attached to a placeholder, as in AÇÃO-{number}.
+// These are written against a placeholder, as in "{name}’s", without being part of a code.
+const affixes: List<Text> = ["’s", "d’", "l’", "L’", "nº", "Nº", "n.º", "N.º"]
+
+// Divides the text between two placeholders into wording and codes.
 pub fn find_codes(text: Str, follows_detail: Bool, precedes_detail: Bool) -> List<Piece> {
   chars = text.char_list()
-  runs = chars.chunks_by(is_word_char)
+  runs = chars.chunks_by(char => char.is_space())
   var pieces = List<Piece>(), wording = ""
   for index, run in runs {
-    is_attached = (follows_detail and index == 0) or (precedes_detail and index == runs.size - 1)
-    if is_word_char(run[0]) and (is_attached or mixes_letters_and_digits(run)) {
-      pieces.push(Piece { origin: :wording, text: replace(edit wording, "") })
-      pieces.push(Piece { origin: :code, text: Text.from_chars(run) })
+    code = if run[0].is_space() {
+      none
+    } else {
+      code_in(run, follows_detail and index == 0, precedes_detail and index == runs.size - 1)
+    }
+
+    if code is some((start, end)) {
+      wording.add(Text.from_chars(run[..start]))
+      pieces.push(Piece { origin: :wording, text: wording })
+      pieces.push(Piece { origin: :code, text: Text.from_chars(run[start..end]) })
+      wording = Text.from_chars(run[end..])
     } else {
       wording.add(Text.from_chars(run))
     }
@@ -34,4 +43,23 @@ pub fn find_codes(text: Str, follows_detail: Bool, precedes_detail: Bool) -> Lis
 
   pieces.push(Piece { origin: :wording, text: wording })
   pieces
+}
+
+// Where the code starts and ends in a run of characters with no space. Anything can join the groups
+// of a code, so only the punctuation at the run's free ends is left out. What remains is a code if
+// it's attached to a placeholder, as in AÇÃO#{number}, or has a digit and isn't a plain number.
+fn code_in(run: [Char], follows_detail: Bool, precedes_detail: Bool) -> (Int, Int)? {
+  start = if follows_detail { 0 } else { run.find_where(is_base) else run.size }
+  var end = if precedes_detail { run.size } else { (run.find_last_where(is_base) else -1) + 1 }
+  while end < run.size and is_mark(run[end]) { end += 1 }
+  if start >= end { return none }
+
+  word = run[start..end]
+  is_code = if follows_detail or precedes_detail {
+    not affixes.has(Text.from_chars(word))
+  } else {
+    word.any(unicode.is_digit) and not word.all(char => unicode.is_digit(char) or is_mark(char))
+  }
+
+  if is_code { (start, end) } else { none }
 }
