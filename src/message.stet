@@ -18,4 +18,18 @@ pub data Piece { origin: Origin, text: Text }
 
 pub data Message { pieces: List<Piece> }
 
-pub fn Message.text(self) -> Text { @pieces.map(piece => piece.text).join("") }
+pub fn Message.text(self) -> Text {
+  claim result == joined(@pieces)
+
+  var text = ""
+  for index, piece in @pieces {
+    invariant text == joined(@pieces[..index])
+
+    text.add(piece.text)
+  }
+
+  text
+}
+
+// The text of every piece, in order, with nothing between them.
+pub spec fn joined(pieces: [Piece]) -> [u8] { pieces.flat_map(piece => piece.text.bytes) }

@@ -1,5 +1,7 @@
 // Templates such as "Olá {name}", where {{ and }} stand for single braces.
-import ./message { Message, Origin, Piece }
+part proofs/parsing
+
+import ./message { Message, Origin, Piece, joined }
 import ./words
 
 pub table SyntaxError | message: Str {
@@ -15,9 +17,48 @@ pub type Template { pieces: List<Piece> }
 
 const braces = ascii_set("\{}")
 
+// What a template says, however it's divided into pieces.
+spec type Token = byte(u8) | placeholder(List<u8>)
+
+// The syntax of a template, a byte at a time.
+spec fn read(source: [u8]) -> [Token] fails SyntaxError {
+  decreases source.size
+
+  first = source.first() else return []
+  if first is not '{' | '}' { return [Token.byte(first)] + read(source[1..]) }
+  if source.get(1) == first { return [Token.byte(first)] + read(source[2..]) }
+  if first == '}' { fail :unopened }
+
+  (name, some(after)) = source[1..].cut('}') else fail :unclosed
+  if name.has('{') { fail :unclosed }
+  if utf8_chars(name).all(is_blank_char) { fail :unnamed }
+  [Token.placeholder(name.trim())] + read(after)
+}
+
+spec fn literal(text: [u8]) -> [Token] { text.map(byte => Token.byte(byte)) }
+
+spec fn tokens(pieces: [Piece]) -> [Token] { pieces.flat_map(tokens_of) }
+
+spec fn tokens_of(piece: Piece) -> [Token] {
+  if piece.origin is :detail(name) { [Token.placeholder(name.bytes)] } else { literal(piece.text) }
+}
+
 pub fn Template.parse(source: Str) -> Template {
+  // **Each placeholder is marked as a detail, in its place, and all the other text is kept.**
+  claim if succeeds {
+    read(source) succeeds and tokens(result.pieces) == read(source)
+  }
+
+  claim if read(source) succeeds { succeeds }
+
   var pieces = List<Piece>(), wording = "", rest = source
   while rest.find_in(braces) is some(at) {
+    invariant (read(source) succeeds) == (read(rest) succeeds)
+    invariant if read(rest) succeeds {
+      read(source) == tokens(pieces) + literal(wording) + read(rest)
+    }
+
+    proof plain_text_is_literal(rest, at)
     wording.add(rest[..at])
     brace = rest[at]
     rest = rest[at + 1..]
@@ -32,19 +73,25 @@ pub fn Template.parse(source: Str) -> Template {
     if name.has('{') { fail SyntaxError.unclosed }
     if name.is_blank() { fail SyntaxError.unnamed }
 
-    pieces += words.find_codes(
-      wording,
-      follows_detail: not pieces.is_empty(),
-      precedes_detail: true,
-    )
+    add_wording(edit pieces, wording, precedes_detail: true)
     wording.clear()
     pieces.push(Piece { origin: :detail(name.trim()), text: "" })
     rest = after
   }
 
+  proof plain_text_is_literal(rest, rest.size)
   wording.add(rest)
-  pieces += words.find_codes(wording, follows_detail: not pieces.is_empty(), precedes_detail: false)
+  add_wording(edit pieces, wording, precedes_detail: false)
   Template { pieces }
+}
+
+fn add_wording(edit pieces: List<Piece>, wording: Str, precedes_detail: Bool) {
+  claim tokens(pieces) == tokens(old pieces) + literal(wording)
+
+  found = words.find_codes(wording, follows_detail: not pieces.is_empty(), precedes_detail)
+  proof typed_pieces_are_literal(found)
+  proof flat_map_join(pieces, found, tokens_of)
+  pieces += found
 }
 
 pub fn Template.fill(self, values: Map<Text, Text>) -> Message {

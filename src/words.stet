@@ -1,6 +1,6 @@
 // Tells a template's ordinary words from the reference codes that are typed into it.
 import unicode
-import ./message { Piece }
+import ./message { Piece, joined }
 
 pub fn is_word_char(char: Char) -> Bool { is_base(char) or is_mark(char) }
 
@@ -21,44 +21,46 @@ const affixes: List<Text> = ["’s", "d’", "l’", "L’", "nº", "Nº", "n.º
 
 // Divides the text between two placeholders into wording and codes.
 pub fn find_codes(text: Str, follows_detail: Bool, precedes_detail: Bool) -> List<Piece> {
-  chars = text.char_list()
-  runs = chars.chunks_by(char => char.is_space())
-  var pieces = List<Piece>(), wording = ""
-  for index, run in runs {
-    code = if run[0].is_space() {
-      none
-    } else {
-      code_in(run, follows_detail and index == 0, precedes_detail and index == runs.size - 1)
+  claim joined(result) == text
+  claim every piece in result { piece.origin is :wording | :code }
+
+  var pieces = List<Piece>(), done = 0, rest = text
+  while not rest.is_empty() {
+    invariant 0 <= done <= text.size and joined(pieces) == text.bytes[..done]
+
+    at = text.size - rest.size
+    (run, after) = unicode.split_prefix_where(rest, char => not char.is_space())
+    code = code_in(run, follows_detail and at == 0, precedes_detail and after.is_empty())
+    if code is some((start, end)) {
+      pieces.push(Piece { origin: :wording, text: text[done..at + start] })
+      pieces.push(Piece { origin: :code, text: text[at + start..at + end] })
+      done = at + end
     }
 
-    if code is some((start, end)) {
-      wording.add(Text.from_chars(run[..start]))
-      pieces.push(Piece { origin: :wording, text: wording })
-      pieces.push(Piece { origin: :code, text: Text.from_chars(run[start..end]) })
-      wording = Text.from_chars(run[end..])
-    } else {
-      wording.add(Text.from_chars(run))
-    }
+    rest = unicode.split_prefix_where(after, char => char.is_space()).1
   }
 
-  pieces.push(Piece { origin: :wording, text: wording })
+  pieces.push(Piece { origin: :wording, text: text[done..] })
   pieces
 }
 
 // Where the code starts and ends in a run of characters with no space. Anything can join the groups
 // of a code, so only the punctuation at the run's free ends is left out. What remains is a code if
 // it's attached to a placeholder, as in AÇÃO#{number}, or has a digit and isn't a plain number.
-fn code_in(run: [Char], follows_detail: Bool, precedes_detail: Bool) -> (Int, Int)? {
-  start = if follows_detail { 0 } else { run.find_where(is_base) else run.size }
-  var end = if precedes_detail { run.size } else { (run.find_last_where(is_base) else -1) + 1 }
-  while end < run.size and is_mark(run[end]) { end += 1 }
+fn code_in(run: Str, follows_detail: Bool, precedes_detail: Bool) -> (Int, Int)? {
+  (opening, _) = unicode.split_prefix_where(run, char => not is_base(char))
+  (body, closing) = unicode.split_suffix_where(run, char => not is_base(char))
+  (accents, _) = unicode.split_prefix_where(closing, is_mark)
+  start = if follows_detail { 0 } else { opening.size }
+  end = if precedes_detail { run.size } else { body.size + accents.size }
   if start >= end { return none }
 
   word = run[start..end]
   is_code = if follows_detail or precedes_detail {
-    not affixes.has(Text.from_chars(word))
+    not affixes.has(word)
   } else {
-    word.any(unicode.is_digit) and not word.all(char => unicode.is_digit(char) or is_mark(char))
+    word.chars.any(unicode.is_digit)
+      and not word.chars.all(char => unicode.is_digit(char) or is_mark(char))
   }
 
   if is_code { (start, end) } else { none }
