@@ -13,7 +13,7 @@
 1. Joining the parts gives back the exact message.
 2. A character that takes two units is never split between parts.
 3. No part is over its size limit, and we never count more parts than the message needs.
-4. A suggestion never touches a customer's name or a reference code.
+4. A suggestion never touches a customer's name or a reference code, and never joins anything to one.
 5. A suggestion uses only approved substitutions, and really saves a part.
 6. Characters are classified by the old C module, and by nothing else.
 
@@ -34,6 +34,10 @@
 - A substitution is case-sensitive, and applies throughout the wording. One character matches
   anywhere, and anything longer only as whole words. The longest match wins, and a replacement isn't
   replaced again.
+- Substitutions aren't suggested if they'd put anything but punctuation or a currency sign between a
+  name or a code and the nearest space, or leave no space between two of them. So "€" → "E" isn't
+  suggested for `{amount}€`. Nor may they add or remove a character that overrides, embeds or
+  isolates the direction of the text.
 - A suggestion lists only the substitutions that its saving needs. It's for one sample's message, and
   the column "if substituted" gives each message its own suggestion.
 - Characters are blamed if plain letters in their place would save a part, and details if the

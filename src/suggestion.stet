@@ -2,6 +2,7 @@
 import ./alphabet { Alphabet, Encoding }
 import ./message { Message }
 import ./packing { Carrier }
+import ./reading { keeps_surroundings, reads_the_same }
 import ./substitution { Substitution, apply, keeps_details }
 
 // `message` and `parts` are what the substitutions lead to.
@@ -18,7 +19,9 @@ pub fn suggest(carrier: Carrier, approved: [Substitution], message: Message) -> 
 
   text = message.text()
   parts = carrier.count_parts(text)
-  relevant = approved.filter(substitution => text.contains(substitution.from))
+  relevant = approved.filter(substitution => {
+    text.contains(substitution.from) and try_out(carrier, [substitution], message) is not none
+  })
 
   var savings = List<Suggestion>()
   for target in Encoding.all {
@@ -28,7 +31,7 @@ pub fn suggest(carrier: Carrier, approved: [Substitution], message: Message) -> 
         and saving.parts < parts
     }
 
-    plan = try_out(carrier, helpful(carrier.alphabet, target, relevant), message)
+    plan = try_out(carrier, helpful(carrier.alphabet, target, relevant), message) else continue
     if plan.parts < parts { savings.push(without_spares(carrier, plan, message)) }
   }
 
@@ -40,19 +43,22 @@ spec fn approved_only(approved: [Substitution], used: [Substitution]) -> Bool {
 }
 
 // The substitutions that are listed are the ones that give the suggestion's message and parts,
-// and that message still has every name and code.
+// and that message still has every name and code, with nothing joined to them.
 spec fn is_measured(carrier: Carrier, original: Message, suggestion: Suggestion) -> Bool {
   suggestion.message == apply(suggestion.substitutions, original)
     and keeps_details(original, suggestion.message)
+    and keeps_surroundings(original, suggestion.message)
     and suggestion.parts == carrier.count_parts(suggestion.message.text())
 }
 
+// Returns none if the substitutions would change how a name or a code reads.
 fn try_out(
   carrier: Carrier,
   take substitutions: List<Substitution>,
   original: Message,
-) -> Suggestion {
+) -> Suggestion? {
   message = apply(substitutions, original)
+  if not reads_the_same(original, message) { return none }
   Suggestion { substitutions, parts: carrier.count_parts(message.text()), message }
 }
 
@@ -87,7 +93,7 @@ fn without_spares(carrier: Carrier, take plan: Suggestion, original: Message) ->
     for index in reverse 0..count {
       var fewer = copy best.substitutions
       fewer.remove(index)
-      trial = try_out(carrier, fewer, original)
+      trial = try_out(carrier, fewer, original) else continue
       if trial.parts <= best.parts { best = trial }
     }
 

@@ -1,3 +1,4 @@
+import unicode
 import ./helpers { dots, filled, standard_carrier }
 import ./limits { Limits, Sizes }
 
@@ -36,6 +37,46 @@ test "a code with punctuation in it isn't changed to save a part" {
   code = each("AÇÃO.25", "AÇÃO#25", `AÇÃO#{code}`)
   expect suggest(standard_carrier(), capitals, filled("{code} " + dots(80), code: "25")) is none
   expect suggest(standard_carrier(), capitals, filled("AÇÃO " + dots(80))) is not none
+}
+
+test "a substitution that would put an accent on a name isn't suggested, and hides no other" {
+  tilde = Substitution { from: ", ", to: "\u{303}" }
+  message = filled(`Olá {name}, ja` + dots(60), "Ana")
+  expect suggest(standard_carrier(), [tilde], message) is none
+
+  shorter = Substitution { from: "ja", to: "j" }
+  expect suggest(standard_carrier(), [tilde, shorter], message)?.substitutions == [shorter]
+}
+
+table Neighbor | text: Str {
+  nothing      | ""
+  space        | " "
+  comma        | ","
+  letter       | "s"
+  accent       | "\u{303}"
+  joiner       | "\u{200d}"
+  skin_tone    | "\u{1f3fd}"
+  number_sign  | "\u{600}"
+}
+
+type Neighbors = List<Neighbor> where it.size <= 3
+
+fn spelled(neighbors: [Neighbor]) -> Text { neighbors.map(neighbor => neighbor.text).join("") }
+
+// Each replacement is shorter than its pattern, and the message is one unit over the limit.
+test "whatever is approved, a name is still seen as the same word" (
+  rules: List<(Size, Neighbors)>,
+) {
+  patterns = [" ,,,, ", " ,,,,", ",,,, ", ", sim ", "Olá ,"]
+  offered =
+    rules.map(((at, to)) => Substitution { from: patterns[at % patterns.size], to: spelled(to) })
+  message = filled(`Olá ,,,, {name} ,,,, sim ` + dots(49), "Ana")
+  if suggest(standard_carrier(), offered, message) is some(found) {
+    seen = unicode.graphemes(found.message.text()).list()
+    at = seen.find("A") else panic("the name has lost its first letter")
+    expect seen[at..at + 3] == ["A", "n", "a"]
+    expect seen.get(at - 1) != "s" and seen.get(at + 3) != "s"
+  }
 }
 
 test "a message that stays in Unicode can still be shortened" {
