@@ -37,7 +37,9 @@
 - Substitutions aren't suggested if they'd put anything but punctuation or a currency sign between a
   name or a code and the nearest space, or leave no space between two of them. So "€" → "E" isn't
   suggested for `{amount}€`. Nor may they add or remove a character that overrides, embeds or
-  isolates the direction of the text.
+  isolates the direction of the text. One that would do any of that by itself isn't used at all.
+- The suggestion is the set of substitutions with fewest parts. The search of one message stops after
+  1,024 sets or a megabyte of text, which covers every set of ten substitutions in 1,000 bytes.
 - A suggestion lists only the substitutions that its saving needs. It's for one sample's message, and
   the column "if substituted" gives each message its own suggestion.
 - Characters are blamed if plain letters in their place would save a part, and details if the

@@ -31,35 +31,54 @@ pub spec fn keeps_details(before: Message, after: Message) -> Bool {
   }
 }
 
+pub fn occurs_in(substitution: Substitution, message: Message) -> Bool {
+  message.pieces.any(piece => piece.origin is :wording and piece.text.contains(substitution.from))
+}
+
 // Goes from left to right, taking the longest match. A replacement is never replaced in its turn.
 fn reword(substitutions: [Substitution], wording: Str) -> Text {
-  var reworded = "", at = 0
-  while at < wording.size {
-    longest = substitutions
-      .filter(substitution => matches_at(substitution.from, wording, at))
-      .max_by(substitution => substitution.from.size)
+  if not substitutions.any(substitution => wording.contains(substitution.from)) { return wording }
 
-    if longest is some(substitution) {
+  var reworded = "", done = 0, at = 0
+  while at < wording.size {
+    if longest_match(substitutions, wording, at) is some(substitution) {
+      reworded.add(wording[done..at])
       reworded.add(substitution.to)
       at += substitution.from.size
+      done = at
     } else {
-      kept = unicode.first_graphemes(wording[at..], 1)
-      reworded.add(kept)
-      at += kept.size
+      at += unicode.first_graphemes(wording[at..], 1).size
     }
   }
 
-  reworded
+  reworded + wording[done..]
+}
+
+// Of two that are as long, the first wins.
+fn longest_match(substitutions: [Substitution], wording: Str, at: Int) -> read Substitution? {
+  var longest: Int? = none, size = 0
+  for index, substitution in substitutions {
+    if substitution.from.size > size and matches_at(substitution.from, wording, at) {
+      longest = index
+      size = substitution.from.size
+    }
+  }
+
+  substitutions[try longest]
 }
 
 // A pattern never matches a letter without its accent, or half of an emoji. One character matches
 // anywhere, but a longer pattern can't start or end inside a word.
-fn matches_at(pattern: Str, wording: Str, at: Int) -> Bool {
-  rest = wording[at..]
-  if not rest.starts_with(pattern) { return false }
+pub inline fn matches_at(pattern: Str, wording: Str, at: Int) -> Bool {
+  // Most patterns fail at the first byte, which is much quicker to compare.
+  wording[at] == pattern[0]
+    and wording[at..].starts_with(pattern)
+    and is_whole(pattern, wording, at)
+}
 
+fn is_whole(pattern: Str, wording: Str, at: Int) -> Bool {
   length = unicode.grapheme_count(pattern)
-  if unicode.first_graphemes(rest, length) != pattern { return false }
+  if unicode.first_graphemes(wording[at..], length) != pattern { return false }
   length == 1 or not (is_inside_word(wording, at) or is_inside_word(wording, at + pattern.size))
 }
 

@@ -42,3 +42,40 @@ test "whatever is approved, the details are still in the text" (
   text = apply(hostile, filled(`{name}, olá {code}`, name, code)).text()
   expect text.starts_with(name) and text.ends_with(code) and text.size >= name.size + code.size
 }
+
+// Each of these starts or ends with another.
+table Word | text: Str {
+  ja       | "já"
+  jam      | "jám"
+  aja      | "ajá"
+}
+
+type Words = List<Word> where 1 <= it.size <= 3
+
+fn spaced(words: [Word]) -> Text { words.map(word => word.text).join(" ") }
+
+test "phrases are replaced as they would be in a list of words" (
+  phrases: List<Words>,
+  words: List<Word>,
+) {
+  var expected = List<Text>(), at = 0
+  while at < words.size {
+    var best: Int? = none, size = 0
+    for index, phrase in phrases {
+      if phrase.size > size and words[at..].first_items(phrase.size) == phrase {
+        best = index
+        size = phrase.size
+      }
+    }
+
+    expected.push(if best is some(index) { "já{index}" } else { words[at].text })
+    at += max(size, 1)
+  }
+
+  var offered = List<Substitution>()
+  for index, phrase in phrases {
+    offered.push(Substitution { from: spaced(phrase), to: "já{index}" })
+  }
+
+  expect apply(offered, filled(spaced(words))).text() == expected.join(" ")
+}

@@ -1,41 +1,97 @@
 // Looks for approved substitutions that would save a part.
 import ./alphabet { Alphabet, Encoding }
+import ./best_case { might_beat }
 import ./message { Message }
 import ./packing { Carrier }
 import ./reading { keeps_surroundings, reads_the_same }
-import ./substitution { Substitution, apply, keeps_details }
+import ./substitution { Substitution, apply, keeps_details, occurs_in }
 
 // `message` and `parts` are what the substitutions lead to.
 pub data Suggestion { substitutions: List<Substitution>, message: Message, parts: Size }
 
+// Choosing among substitutions that overlap can take exponential time, so the search of one message
+// stops after this many sets, or after it has reworded this many bytes.
+const max_sets = 1024
+const max_bytes_searched = 1024 * 1024
+
 // A message can save a part by getting into the basic alphabet, or by getting shorter in Unicode.
-// This tries both, and takes the one with fewer parts, or else with fewer substitutions.
+// This tries each substitution alone, and a plan for each of those ways, and takes whichever has
+// fewest parts, and then fewest substitutions. Last, it searches the other sets for a better one.
 pub fn suggest(carrier: Carrier, approved: [Substitution], message: Message) -> Suggestion? {
   claim if result is some(found) {
-    approved_only(approved, found.substitutions)
-      and is_measured(carrier, message, found)
-      and found.parts < carrier.count_parts(message.text())
+    is_saving(carrier, approved, message, found, carrier.count_parts(message.text()))
   }
 
-  text = message.text()
-  parts = carrier.count_parts(text)
-  relevant = approved.filter(substitution => {
-    text.contains(substitution.from) and try_out(carrier, [substitution], message) is not none
-  })
+  parts = carrier.count_parts(message.text())
+  if parts == 1 { return none }
 
-  var savings = List<Suggestion>()
+  relevant = approved.filter(substitution => occurs_in(substitution, message))
+  var savings = List<Suggestion>(), harmless = List<Substitution>()
+  for substitution in relevant {
+    invariant every saving in savings { is_saving(carrier, approved, message, saving, parts) }
+    invariant approved_only(approved, harmless)
+
+    alone = try_out(carrier, [substitution], message) else continue
+    harmless.push(substitution)
+    if alone.parts < parts { savings.push(alone) }
+  }
+
   for target in Encoding.all {
-    invariant every saving in savings {
-      approved_only(approved, saving.substitutions)
-        and is_measured(carrier, message, saving)
-        and saving.parts < parts
-    }
+    invariant every saving in savings { is_saving(carrier, approved, message, saving, parts) }
 
-    plan = try_out(carrier, helpful(carrier.alphabet, target, relevant), message) else continue
+    plan = try_out(carrier, helpful(carrier.alphabet, target, harmless), message) else continue
     if plan.parts < parts { savings.push(without_spares(carrier, plan, message)) }
   }
 
-  savings.min_by(saving => (saving.parts, saving.substitutions.size))
+  best = copy savings.min_by(saving => (saving.parts, saving.substitutions.size))
+  better = search(carrier, harmless, message, best?.parts else parts) else return best
+  without_spares(carrier, better, message)
+}
+
+// Looks for the set with fewest parts, if that's below `to_beat`. It starts from all of them, and
+// leaves out one more at each step for as long as there's hope. Usually there's none from the
+// start.
+fn search(
+  carrier: Carrier,
+  offered: [Substitution],
+  message: Message,
+  to_beat: Int,
+) -> Suggestion? {
+  claim if result is some(found) { is_saving(carrier, offered, message, found, to_beat) }
+
+  var best: Suggestion? = none
+  var pending: List<(List<Substitution>, Int)> = [(copy offered, 0)]
+  for _ in 0..min(max_sets, max_bytes_searched / (message.text().size + 1)) {
+    invariant every entry in pending { approved_only(offered, entry.0) }
+    invariant if best is some(found) { is_saving(carrier, offered, message, found, to_beat) }
+
+    // The first `kept` substitutions stay, so that no set is reached twice.
+    (set, kept) = pending.pop() else break
+    fewest = best?.parts else to_beat
+    if not might_beat(carrier, set, message, fewest) { continue }
+    for index in kept..set.size { pending.push((without(set, index), index)) }
+    if try_out(carrier, set, message) is some(trial) and trial.parts < fewest { best = trial }
+  }
+
+  best
+}
+
+fn without(substitutions: [Substitution], index: Int) -> List<Substitution> {
+  claim approved_only(substitutions, result)
+
+  substitutions[..index] + substitutions[index + 1..]
+}
+
+spec fn is_saving(
+  carrier: Carrier,
+  approved: [Substitution],
+  original: Message,
+  suggestion: Suggestion,
+  to_beat: Int,
+) -> Bool {
+  approved_only(approved, suggestion.substitutions)
+    and is_measured(carrier, original, suggestion)
+    and suggestion.parts < to_beat
 }
 
 spec fn approved_only(approved: [Substitution], used: [Substitution]) -> Bool {
@@ -91,9 +147,7 @@ fn without_spares(carrier: Carrier, take plan: Suggestion, original: Message) ->
   loop {
     count = best.substitutions.size
     for index in reverse 0..count {
-      var fewer = copy best.substitutions
-      fewer.remove(index)
-      trial = try_out(carrier, fewer, original) else continue
+      trial = try_out(carrier, without(best.substitutions, index), original) else continue
       if trial.parts <= best.parts { best = trial }
     }
 

@@ -146,3 +146,107 @@ test "no set of single-character substitutions saves more" (
     }
   }
 }
+
+table Word | text: Str {
+  ate      | "até"
+  ja       | "já"
+  sim      | "sim"
+  euros    | "€€"
+}
+
+table Wording | text: Str {
+  nothing     | ""
+  letter      | "x"
+  word        | "sim"
+  euro        | "€"
+  accented    | "õ"
+  long        | "xxxxx"
+  emoji       | "😀"
+}
+
+// A pattern is cut from the template, so that patterns often match and overlap.
+type Span = Int where 1 <= it <= 3
+type Source = letter | phrase(start: u8, words: Span)
+type PhraseRules = List<(Source, Wording)> where it.size <= 6
+type Words = List<Word> where 1 <= it.size <= 10
+type Limit = Int where 2 <= it <= 12
+
+fn pattern(source: Source, words: [Text]) -> Text {
+  :phrase(start, count) = source else return "á"
+  words[Int(start) % words.size..].first_items(count).join(" ")
+}
+
+test "no set of letters, words and phrases saves more, whatever the limits" (
+  rules: PhraseRules,
+  drawn: Words,
+  name: Letter,
+  basic: Limit,
+  unicode_limit: Limit,
+) {
+  small = Limits {
+    basic: Sizes { single: basic + 2, multi: basic },
+    unicode: Sizes { single: unicode_limit + 1, multi: unicode_limit },
+  }
+
+  carrier = Carrier { alphabet: Alphabet.load(), limits: small }
+  words: List<Text> = drawn.map(word => word.text)
+  offered = rules.map(((from, to)) => Substitution { from: pattern(from, words), to: to.text })
+  message = filled(words.join(" ") + ` {name}`, name.text)
+  original_parts = carrier.count_parts(message.text())
+
+  harmless = offered.filter(alone => reads_the_same(message, apply([alone], message)))
+
+  var fewest = original_parts
+  for subset in 0..1 << harmless.size {
+    var chosen = List<Substitution>()
+    for index, substitution in harmless {
+      if (subset >> index) & 1 == 1 { chosen.push(substitution) }
+    }
+
+    changed = apply(chosen, message)
+    parts = carrier.count_parts(changed.text())
+    expect might_beat(carrier, chosen, message, parts + 1)
+    expect might_beat(carrier, offered, message, parts + 1)
+    if reads_the_same(message, changed) { fewest = min(fewest, parts) }
+  }
+
+  found = suggest(carrier, offered, message)
+  expect found?.parts == if fewest < original_parts { some(fewest) } else { none }
+}
+
+fn changes(rules: [(Str, Str)], source: Str) -> List<Text>? {
+  offered = rules.map(((from, to)) => Substitution { from, to })
+  found = try suggest(standard_carrier(), offered, filled(source))
+  found.substitutions.map(change => "{change.from}>{change.to}")
+}
+
+test "a phrase that saves little doesn't hide words that save more" {
+  rules = [
+    ("por favor", "pf"),
+    ("obrigado", "obg"),
+    ("por favor e obrigado", "por favor, obrigado"),
+  ]
+  expect changes(rules, "por favor e obrigado" + dots(152)) == ["por favor>pf", "obrigado>obg"]
+}
+
+test "a phrase isn't used to drop an accent if a letter does it in less room" {
+  rules = [("á", "a"), ("ã", "a"), ("até já", "até breve")]
+  expect changes(rules, "não, até já" + dots(149)) == ["á>a", "ã>a"]
+}
+
+// The plain plans take every long phrase, and only the set with none of them saves a part.
+test "the best of ten substitutions is found in a message of 1,000 bytes" {
+  var rules: List<(Text, Text)> = [], source = ""
+  for letter in "abcde".chars {
+    word = "{letter}".repeat(3)
+    rules += [(word, "{letter}"), ("{word} e", "{word} y")]
+    source.add("{word} e, ")
+  }
+
+  offered = rules.map(((from, to)) => Substitution { from, to })
+  message = filled(source + "é".repeat(72) + dots(821))
+  expect message.text().size == 1000
+  found = suggest(standard_carrier(), offered, message) else panic("there's a saving")
+  expect found.parts == 6
+  expect found.substitutions.map(change => change.to).join("") == "abcde"
+}
