@@ -54,7 +54,11 @@ pub proof fn no_cutting_needs_fewer(carrier: Carrier, message: Str, cuts: [Text]
   }
 }
 
-pub fn Carrier.count_parts(self, message: Str) -> Size { @pack(message).parts.size }
+pub fn Carrier.count_parts(self, message: Str) -> Size {
+  claim result >= 1 and result == @pack(message).parts.size
+
+  @pack(message).parts.size
+}
 
 pub fn Carrier.pack_as(self, encoding: Encoding, message: Str) -> List<Text> {
   claim result.join("") == message

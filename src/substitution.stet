@@ -9,6 +9,9 @@ pub data Substitution { from: Pattern, to: Text }
 pub fn apply(substitutions: [Substitution], message: Message) -> Message {
   // **Names and reference codes are never touched.**
   claim keeps_details(message, result)
+  claim if every substitution in substitutions { not occurs_in(substitution, message) } {
+    result == message
+  }
 
   pieces = message.pieces.map(piece => {
     match piece.origin {

@@ -22,21 +22,40 @@ pub fn suggest(carrier: Carrier, approved: [Substitution], message: Message) -> 
     is_saving(carrier, approved, message, found, carrier.count_parts(message.text()))
   }
 
+  // **No saving is missed that one substitution would make by itself.**
+  claim every substitution in approved {
+    is_no_better(
+      carrier,
+      message,
+      substitution,
+      result?.parts else carrier.count_parts(message.text()),
+    )
+  }
+
   parts = carrier.count_parts(message.text())
   if parts == 1 { return none }
 
-  relevant = approved.filter(substitution => occurs_in(substitution, message))
   var savings = List<Suggestion>(), harmless = List<Substitution>()
-  for substitution in relevant {
+  for index, substitution in approved {
     invariant every saving in savings { is_saving(carrier, approved, message, saving, parts) }
     invariant approved_only(approved, harmless)
+    invariant every i in 0..index {
+      is_no_better(carrier, message, approved[i], parts)
+        or any saving in savings { is_no_better(carrier, message, approved[i], saving.parts) }
+    }
 
+    if not occurs_in(substitution, message) { continue }
     alone = try_out(carrier, [substitution], message) else continue
     harmless.push(substitution)
     if alone.parts < parts { savings.push(alone) }
   }
 
   for target in Encoding.all {
+    invariant every substitution in approved {
+      is_no_better(carrier, message, substitution, parts)
+        or any saving in savings { is_no_better(carrier, message, substitution, saving.parts) }
+    }
+
     invariant every saving in savings { is_saving(carrier, approved, message, saving, parts) }
 
     plan = try_out(carrier, helpful(carrier.alphabet, target, harmless), message) else continue
@@ -94,6 +113,16 @@ spec fn is_saving(
     and suggestion.parts < to_beat
 }
 
+// By itself, the substitution either changes how a name or a code reads, or needs at least `parts`.
+spec fn is_no_better(
+  carrier: Carrier,
+  message: Message,
+  substitution: Substitution,
+  parts: Int,
+) -> Bool {
+  if try_out(carrier, [substitution], message) is some(alone) { alone.parts >= parts } else { true }
+}
+
 spec fn approved_only(approved: [Substitution], used: [Substitution]) -> Bool {
   every substitution in used { approved.has(substitution) }
 }
@@ -113,6 +142,11 @@ fn try_out(
   take substitutions: List<Substitution>,
   original: Message,
 ) -> Suggestion? {
+  claim (result is not none) == keeps_surroundings(original, apply(old substitutions, original))
+  claim if result is some(trial) {
+    trial.substitutions == old substitutions and is_measured(carrier, original, trial)
+  }
+
   message = apply(substitutions, original)
   if not reads_the_same(original, message) { return none }
   Suggestion { substitutions, parts: carrier.count_parts(message.text()), message }
