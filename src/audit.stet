@@ -21,13 +21,38 @@ pub data Finding {
 pub data Audit { template: Text, language: Text, findings: List<Finding> }
 
 pub fn audit(carrier: Carrier, entry: Entry, samples: [Sample], approvals: [Approval]) -> Audit {
-  approved = approvals
-    .filter(approval => entry.is_in(approval.language))
-    .map(approval => approval.substitution)
+  // **A finding uses only the substitutions that are approved for its template's language.**
+  claim if succeeds {
+    every finding in result.findings { uses_only_approved(approvals, entry.language, finding) }
+  }
 
+  // **Each sample that suits the template has one finding, which measures its packed message.**
+  spec suited = samples.filter(sample => covers(sample.language, entry.language))
+  claim if succeeds {
+    result.template == entry.name
+      and result.language == entry.language
+      and result.findings.size == suited.size
+      and every i, sample in suited {
+        if entry.template.fill(sample.values) returns message {
+          is_finding(
+            carrier,
+            approved_for(entry, approvals),
+            sample.name,
+            message,
+            result.findings[i],
+          )
+        }
+      }
+  }
+
+  // There's no other reason to refuse a template.
+  claim if fails {
+    suited.is_empty() or any sample in suited { entry.template.fill(sample.values) fails _ }
+  }
+
+  approved = approved_for(entry, approvals)
   var findings = List<Finding>()
-  for sample in samples {
-    if not entry.is_in(sample.language) { continue }
+  for sample in samples.filter(sample => entry.is_in(sample.language)) {
     message = entry.template.fill(sample.values) catch missing {
       fail BadInput { line: entry.line, reason: "the samples have no column for \{{missing.name}}" }
     }
@@ -43,7 +68,57 @@ pub fn audit(carrier: Carrier, entry: Entry, samples: [Sample], approvals: [Appr
   Audit { template: entry.name, language: entry.language, findings }
 }
 
+spec fn covers(language: Str, template_language: Str) -> Bool {
+  language == "" or language == template_language
+}
+
+spec fn uses_only_approved(approvals: [Approval], language: Str, finding: Finding) -> Bool {
+  if finding.suggestion is some(suggestion) {
+    every used in suggestion.substitutions { is_approved(approvals, language, used) }
+  } else {
+    true
+  }
+}
+
+spec fn is_approved(approvals: [Approval], language: Str, substitution: Substitution) -> Bool {
+  any approval in approvals {
+    approval.substitution == substitution and covers(approval.language, language)
+  }
+}
+
+spec fn is_finding(
+  carrier: Carrier,
+  approved: [Substitution],
+  sample: Str,
+  message: Message,
+  finding: Finding,
+) -> Bool {
+  packed = carrier.pack(message.text())
+  finding.sample == sample
+    and finding.encoding == packed.encoding
+    and finding.units == carrier.alphabet.units(packed.encoding, message.text())
+    and finding.parts == packed.parts.size
+    and finding.suggestion == suggest(carrier, approved, message)
+}
+
+fn approved_for(entry: Entry, approvals: [Approval]) -> List<Substitution> {
+  claim every substitution in result { is_approved(approvals, entry.language, substitution) }
+  claim every approval in approvals {
+    if covers(approval.language, entry.language) { result.has(approval.substitution) }
+  }
+
+  approvals
+    .filter(approval => entry.is_in(approval.language))
+    .map(approval => approval.substitution)
+}
+
 fn measure(carrier: Carrier, approved: [Substitution], sample: Str, message: Message) -> Finding {
+  claim is_finding(carrier, approved, sample, message, result)
+  claim if result.suggestion is some(suggestion) {
+    suggestion.parts < result.parts
+      and every used in suggestion.substitutions { approved.has(used) }
+  }
+
   text = message.text()
   packed = carrier.pack(text)
   Finding {
