@@ -157,3 +157,70 @@ test "a price that makes no sense is refused" with scenarios {
     expect_usage_error("report t.csv s.csv --price 9000000000000", "too large to add up")
   })
 }
+
+table Language | code: Str {
+  pt           | "pt"
+  upper_pt     | "PT"
+  brazil       | "pt-BR"
+  unstated     | ""
+}
+
+fn Language.covers(self, other: Language) -> Bool {
+  self is :unstated or @code.lower_ascii() == other.code.lower_ascii()
+}
+
+type Languages = List<Language> where it.size <= 3
+type Rows = List<(Language, u8)> where 1 <= it.size <= 3
+
+// Every character here takes one unit, so dividing by the standard limits is exact.
+fn parts_of(length: Int, is_basic: Bool) -> Int {
+  (single, multi) = if is_basic { (160, 153) } else { (70, 67) }
+  if length <= single { 1 } else { length.ceil_div(multi) }
+}
+
+test "the table of costs agrees with a plain count" (
+  drawn_templates: Rows,
+  drawn_samples: Rows,
+  approved_for: Languages,
+) with scenarios {
+  all_samples = drawn_samples + [(Language.unstated, u8(0))]
+  var expected = List<Text>(), overall = [0, 0, 0]
+  for (language, length) in drawn_templates {
+    is_approved = approved_for.any(approval => approval.covers(language))
+    lengths = all_samples
+      .filter(((suits, _)) => suits.covers(language))
+      .map(((_, name_length)) => 2 + Int(length) + Int(name_length))
+
+    parts = lengths.sum(total => parts_of(total, false))
+    suggested = lengths.sum(total => parts_of(total, is_approved))
+    expected.push("t {language.code.lower_ascii()} {cost_row(lengths.size, parts, suggested)}")
+    overall = [overall[0] + lengths.size, overall[1] + parts, overall[2] + suggested]
+  }
+
+  expected.push("total {cost_row(overall[0], overall[1], overall[2])}")
+  with_tool(() => {
+    write_rows("t.csv", "template,language,text", drawn_templates.map(((language, length)) => {
+      "t,{language.code},á{".".repeat(length)} \{name}"
+    }))
+
+    write_rows("s.csv", "sample,language,name", all_samples.map(((language, length)) => {
+      "s,{language.code},{"n".repeat(length)}"
+    }))
+
+    write_rows("a.csv", "language,from,to", approved_for.map(language => "{language.code},á,a"))
+
+    output = run_command("report t.csv s.csv --price 3 --approved a.csv").stdout
+    expect output.lines().last_items(expected.size).map(squeezed)
+      == expected.map(row => squeezed(row))
+  })
+}
+
+fn cost_row(messages: Int, parts: Int, suggested: Int) -> Text {
+  "{messages} {parts} {3 * parts}.00 {3 * parts}.00 {3 * suggested}.00"
+}
+
+fn write_rows(file: Str, header: Str, rows: [Text]) {
+  write_file(file, "{header}\n{rows.join("\n")}")
+}
+
+fn squeezed(line: Str) -> Text { line.words().list().join(" ") }

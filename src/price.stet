@@ -27,3 +27,9 @@ test cost {
 test "a cost that doesn't fit is refused" {
   expect cost(9_000_000_000_000, 2) fails CostTooLarge {}
 }
+
+test "the cost that's shown is never rounded" (millionths: u32, parts: u16) {
+  (whole, fraction) = cost(Money.units(millionths), parts).cut('.')
+  digits = (fraction else panic("a cost has places")).pad_end(6, '0')
+  expect "{whole}{digits}".to_int() == Int(millionths) * parts
+}

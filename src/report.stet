@@ -39,11 +39,42 @@ fn describe(finding: Finding, price: Price) -> Text {
 
 data Totals { messages: Int = 0, parts: Int = 0, estimate: Int = 0, suggested: Int = 0 }
 
-fn Totals.add(edit self, finding: Finding) {
-  @messages += 1
-  @parts += finding.parts
-  @estimate += finding.estimate
-  @suggested += (finding.suggestion?.parts else finding.parts)
+fn Totals.of(findings: [Finding]) -> Totals {
+  // **The totals count each message once.**
+  claim result.messages == findings.size
+    and result.parts == findings.sum(finding => finding.parts)
+    and result.estimate == findings.sum(finding => finding.estimate)
+    and result.suggested == findings.sum(finding => finding.suggestion?.parts else finding.parts)
+
+  var totals = Totals {}
+  for finding in findings {
+    totals.messages += 1
+    totals.parts += finding.parts
+    totals.estimate += finding.estimate
+    totals.suggested += (finding.suggestion?.parts else finding.parts)
+  }
+
+  totals
+}
+
+// The totals of each template, and then those of them all.
+fn add_up(audits: [Audit]) -> (List<Totals>, Totals) {
+  claim result.0.size == audits.size
+    and every i, audit in audits { result.0[i] == Totals.of(audit.findings) }
+  claim result.1.messages == result.0.sum(totals => totals.messages)
+    and result.1.parts == result.0.sum(totals => totals.parts)
+    and result.1.estimate == result.0.sum(totals => totals.estimate)
+    and result.1.suggested == result.0.sum(totals => totals.suggested)
+
+  by_template = audits.map(audit => Totals.of(audit.findings))
+  overall = Totals {
+    messages: by_template.sum(totals => totals.messages),
+    parts: by_template.sum(totals => totals.parts),
+    estimate: by_template.sum(totals => totals.estimate),
+    suggested: by_template.sum(totals => totals.suggested),
+  }
+
+  (by_template, overall)
 }
 
 fn Totals.row(self, template: Str, language: Str, price: Price) -> List<Text> {
@@ -62,15 +93,9 @@ fn cost_table(audits: [Audit], price: Price) -> Text {
   var rows: List<List<Text>> = [
     ["template", "language", "messages", "parts", "old estimate", "cost", "if substituted"],
   ]
-  var overall = Totals {}
-  for audit in audits {
-    var totals = Totals {}
-    for finding in audit.findings {
-      totals.add(finding)
-      overall.add(finding)
-    }
-
-    rows.push(totals.row(audit.template, audit.language, price))
+  (by_template, overall) = add_up(audits)
+  for index, audit in audits {
+    rows.push(by_template[index].row(audit.template, audit.language, price))
   }
 
   rows.push(overall.row("total", "", price))
