@@ -8,7 +8,9 @@ import subprocess
 
 def run(*arguments, stdin=""):
     command = [os.environ["PROGRAM"], *arguments]
-    done = subprocess.run(command, input=stdin.encode(), stdout=subprocess.PIPE, check=True)
+    done = subprocess.run(
+        command, input=stdin.encode(), stdout=subprocess.PIPE, check=True, timeout=120
+    )
     return done.stdout.decode().rstrip("\n").split("\n")
 
 
@@ -40,3 +42,10 @@ assert run(*report)[-1].split() == ["total", "20000", "40000", "2000.00", "2000.
 write("t.csv", ["template,language,text", "long,pt," + "já " * 67_000])
 write("s.csv", ["sample,language", "only,"])
 assert run(*report)[-1].split() == ["total", "1", "3000", "150.00", "150.00", "65.70"]
+
+# The search's worst case. Room for half a € is wasted in each part, so every one of the 2^26 sets
+# looks as if it might save the third part, and none does. The search has to give up by itself.
+letters = "abcdefghijklmnopqrstuvwxyz"
+write("t.csv", ["template,language,text", "hard,pt," + letters + "€" * 140])
+write("a.csv", ["language,from,to"] + [f",{letter},{letter.upper()}" for letter in letters])
+assert run(*report)[-1].split() == ["total", "1", "3", "0.10", "0.15", "0.15"]
