@@ -63,13 +63,7 @@ pub fn Alphabet.units(self, encoding: Encoding, text: Str) -> Int {
   }
 
   proof unicode_widths_add_up(self, text)
-  proof basic_widths_add_up(self, text.chars.remaining())
   text.char_list().sum(char => @width(encoding, char))
-}
-
-proof fn basic_widths_add_up(alphabet: Alphabet, chars: [Char]) {
-  claim chars.sum(char => alphabet.width(:basic, char))
-    == chars.size + chars.count(char => alphabet.class(char) is :extension)
 }
 
 proof fn unicode_widths_add_up(alphabet: Alphabet, text: Str) {
@@ -80,11 +74,6 @@ proof fn unicode_widths_add_up(alphabet: Alphabet, text: Str) {
   if text.size > 0 {
     rest = text[utf8_width(text.bytes[0])..]
     unicode_widths_add_up(alphabet, rest)
-    prove utf16_of_utf8(text) == utf16_of(utf8_point(text, 0)) + utf16_of_utf8(rest) by {
-      unfold utf16_of_utf8(text) 1
-    }
-
-    prove text.chars.remaining()[1..] == rest.chars.remaining()
-    prove Int(text.chars.remaining()[0]) == utf8_point(text, 0)
+    prove utf16_of_utf8(text) == utf16_of(utf8_point(text, 0)) + utf16_of_utf8(rest)
   }
 }

@@ -22,11 +22,7 @@ pub fn Message.text(self) -> Text {
   claim result == joined(@pieces)
 
   var text = ""
-  for index, piece in @pieces {
-    invariant text == joined(@pieces[..index])
-
-    text.add(piece.text)
-  }
+  for piece in @pieces { text.add(piece.text) }
 
   text
 }

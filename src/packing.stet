@@ -109,6 +109,8 @@ fn fill_parts(alphabet: Alphabet, encoding: Encoding, message: Str, limit: Limit
   for char in message.chars {
     invariant parts.join("") + part.bytes + _rest.bytes == message.bytes
     invariant room >= 0 and units(alphabet, encoding, part) == limit - room
+
+    // A part is only closed when the next character doesn't fit.
     invariant if parts.last() is some(last) { overflows(alphabet, encoding, last, part, limit) }
 
     width = alphabet.width(encoding, char)

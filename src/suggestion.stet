@@ -37,7 +37,6 @@ pub fn suggest(carrier: Carrier, approved: [Substitution], message: Message) -> 
 
   var savings = List<Suggestion>(), harmless = List<Substitution>()
   for index, substitution in approved {
-    invariant every saving in savings { is_saving(carrier, approved, message, saving, parts) }
     invariant approved_only(approved, harmless)
     invariant every i in 0..index {
       is_no_better(carrier, message, approved[i], parts)

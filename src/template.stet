@@ -90,7 +90,6 @@ fn add_wording(edit pieces: List<Piece>, wording: Str, precedes_detail: Bool) {
 
   found = words.find_codes(wording, follows_detail: not pieces.is_empty(), precedes_detail)
   proof typed_pieces_are_literal(found)
-  proof flat_map_join(pieces, found, tokens_of)
   pieces += found
 }
 

@@ -3,13 +3,6 @@ part of packing
 
 spec fn chars_of(parts: [Text]) -> [Char] { parts.flat_map(part => part.chars.remaining()) }
 
-proof fn chars_join(left: Str, right: Str, both: Str) {
-  require both.bytes == left.bytes + right.bytes
-  claim both.chars.remaining() == left.chars.remaining() + right.chars.remaining()
-
-  utf8_chars_join(left, right)
-}
-
 proof fn same_text_same_chars(parts: [Text], message: Str) {
   require parts.join("") == message
   decreases parts.size
@@ -17,17 +10,13 @@ proof fn same_text_same_chars(parts: [Text], message: Str) {
 
   if parts.last() is some(last) {
     at = message.size - last.size
-    prove message.bytes == parts[..parts.size - 1].join("") + last.bytes
     same_text_same_chars(parts[..parts.size - 1], message[..at])
-    chars_join(message[..at], last, message)
   }
 }
 
 proof fn first_part_comes_first(parts: [Text]) {
   require parts.size > 0
   claim chars_of(parts) == parts[0].chars.remaining() + chars_of(parts[1..])
-
-  flat_map_join(parts[..1], parts[1..], part => part.chars.remaining())
 }
 
 proof fn a_prefix_is_no_wider(alphabet: Alphabet, encoding: Encoding, chars: [Char], end: Int) {
@@ -55,20 +44,18 @@ proof fn full_parts_stay_ahead(
   if parts.size > 1 {
     first_part_comes_first(parts)
     first_part_comes_first(parts[1..])
-    first_part_comes_first(cuts)
     full = parts[0].chars.remaining()
     cut = cuts[0].chars.remaining()
-    prove overflows(alphabet, encoding, parts[0], parts[1], limit)
     next = parts[1].chars.remaining()[0]
     if cut.size > lead.size + full.size {
       end = lead.size + full.size + 1
       prove cut[..end] == lead + full + [next]
       a_prefix_is_no_wider(alphabet, encoding, cut, end)
+
+      // So the other cutting would be over the limit, and this case can't arise.
       prove cut[..end].sum(char => alphabet.width(encoding, char)) > limit
     } else {
       behind = (lead + full)[cut.size..]
-      prove chars_of(cuts[1..]) == behind + chars_of(parts[1..])
-      prove cuts.size > 1
       full_parts_stay_ahead(alphabet, encoding, parts[1..], cuts[1..], limit, behind)
     }
   }

@@ -9,11 +9,7 @@ proof fn plain_text_is_literal(source: [u8], end: Int) {
     read(source) == literal(source[..end]) + read(source[end..])
   }
 
-  if end > 0 {
-    plain_text_is_literal(source[1..], end - 1)
-    prove source[1..][end - 1..] == source[end..]
-    prove literal(source[..end]) == [Token.byte(source[0])] + literal(source[1..][..end - 1])
-  }
+  if end > 0 { plain_text_is_literal(source[1..], end - 1) }
 }
 
 proof fn typed_pieces_are_literal(pieces: [Piece]) {
