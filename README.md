@@ -49,22 +49,48 @@ Both commands take the size limits, in units. Bad input exits with 2, and lost o
 | Unicode, where most emoji take two | `--unicode-single 70` | `--unicode-multi 67` |
 
 ## What's proved
+The proofs are about calls that return. They start from the C module's answer and the rows that were
+read from the files, and stop before anything is formatted or printed.
+
+**Parts**
+- Each character has the class that the C module gave it. A message is Unicode exactly when one of
+  its characters is outside the alphabet. Its units are then those of UTF-16, and otherwise one for
+  each character and one more for each that's in the extension table.
 - Joining the parts gives back the exact message. Each part is valid text by itself, so a character
   that takes two units is never split.
-- A message that fits in one part gets one. Otherwise no part is over the limit, and none has room
-  for the character that starts the next.
-- A sample's values go into a template exactly as they are. A suggestion leaves every one of them
-  unchanged, and also each code that was recognized in the template.
-- A suggestion uses only substitutions from the list that it's given, and the message that they
-  produce packs into fewer parts.
+- No part is over the limit for its encoding, and no other way of cutting the message in that
+  encoding keeps to the limits with fewer parts.
+
+**Templates**
+- Every well-formed template is accepted, and no other. Each placeholder is marked as a detail, in
+  its place, and all the other text is kept.
+- A sample's values go in exactly as they are, and a message's text is its pieces joined.
+
+**Suggestions**
+- A suggestion leaves every sample value unchanged, and also each code that was recognized in the
+  template. Recognizing codes is only tested, and NOTES.md lists those that can't be recognized.
+- A suggestion adds nothing but punctuation or a currency sign between a value or a code and the
+  nearest space. It leaves a space in any wording that it changes between two of them, and adds or
+  removes no character that overrides, embeds or isolates the direction of the text. This is checked
+  for each candidate at run time, and what's proved is that none gets past that check.
+- A suggestion uses only substitutions that are approved for the template's language, and the
+  message that they produce packs into fewer parts.
+- If one approved substitution would save parts by itself, within those rules, there's a suggestion
+  that saves at least as many. What a substitution matches in the wording is only tested.
+
+**The report**
+- Each sample that suits a template has one finding, with the encoding, units and parts of its packed
+  message. The totals of messages and parts count each finding once.
 
 ## What's only tested
 - The C module, whose classification is compared with the GSM 03.38 table for every character, and
-  the choice of encoding, limits and units that the proofs above rely on.
-- That no other way of cutting a message needs fewer parts.
-- Reading the files, finding placeholders and codes in a template, choosing the substitutions for its
-  language, matching them in the wording, and joining the pieces into a message.
-- That a saving is found if there is one. For single characters, the search is compared with trying
-  every set. It isn't exhaustive, and can miss a saving if approved phrases overlap, if a replacement
-  has a two-unit character, or if a Unicode part holds over half the units of a basic one.
-- The causes, the costs, and all that's printed.
+  its old estimate.
+- Reading the command line and the files, including that a language's case is ignored.
+- Recognizing codes, with every character below U+3100 as the one that joins a code's groups.
+- That the characters which are allowed beside a name never become part of it. Every one is tried.
+- Matching substitutions in the wording. Phrases are compared with a model on lists of words.
+- That the best saving is found when it takes several substitutions, and that none of those listed
+  is spare. The search is compared with trying every set of letters, words and phrases, under small
+  limits. It can miss a saving if over ten substitutions occur in a message, or it has over 1,000
+  bytes, since it may then give up.
+- The causes, the costs in money, and all that's printed. The table is compared with a plain count.
