@@ -48,6 +48,13 @@ test "a substitution that would put an accent on a name isn't suggested, and hid
   expect suggest(standard_carrier(), [tilde, shorter], message)?.substitutions == [shorter]
 }
 
+test "a number isn't joined to a code by punctuation in place of the space between them" {
+  separator = [Substitution { from: "\u{a0}", to: "." }]
+  source = each("Levante \{code}\u{a0}2 dias depois ", "Loja 12\u{a0}\{code} ")
+  expect suggest(standard_carrier(), separator, filled(source + dots(70), code: "LX-20417")) is none
+  expect suggest(standard_carrier(), separator, filled("1\u{a0}250 " + dots(70))) is not none
+}
+
 table Neighbor | text: Str {
   nothing      | ""
   space        | " "
