@@ -58,11 +58,18 @@ spec fn text_at(message: Message, index: Int) -> Str {
   if message.pieces.get(index) is some(piece) { piece.text } else { "" }
 }
 
-// Up to the first space, each character is punctuation, or was in that place already.
+// Each character that's attached to the start is punctuation, or was attached there already.
 spec fn starts_apart(was: [Char], now: [Char]) -> Bool {
   every i, char in now {
-    stands_apart(char) or was.get(i) == char or any j in 0..=i { now[j].is_space() }
+    if is_attached(now, i) {
+      stands_apart(char) or (is_attached(was, i) and was[i] == char)
+    }
   }
+}
+
+// Whether there's a character at this index, with no space up to it.
+spec fn is_attached(chars: [Char], index: Int) -> Bool {
+  0 <= index < chars.size and every i in 0..=index { not chars[i].is_space() }
 }
 
 // Punctuation or a currency sign, unless it could go on with a word as a hyphen does.

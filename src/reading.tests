@@ -21,6 +21,24 @@ test "nothing is joined to a name or a code" {
   expect not is_allowed(`{name} {code}`, " ", each("", "."))
 }
 
+// Every text of up to three spaces, full stops and letters.
+fn short_texts() -> List<Text> {
+  marks = ["", " ", ".", "s"]
+  Set.of(marks.flat_map(a => marks.flat_map(b => marks.map(c => "{a}{b}{c}")))).keys()
+}
+
+test "a code that stood by itself never comes to share its word with a letter" {
+  was = each(short_texts())
+  before = filled(each("{was} \{code}", "\{code} {was}", "{was} .\{code}. {was}"), code: "LX-1")
+  for to in short_texts() {
+    for from in [" ", " {was}", "{was} "] {
+      after = apply([Substitution { from, to }], before)
+      if not reads_the_same(before, after) { continue }
+      expect after.text().words().any(word => word.trim_chars(".") == "LX-1")
+    }
+  }
+}
+
 test "the direction of the text isn't changed" {
   expect not is_allowed(`Olá e {name}`, "á", each("\u{202e}", "\u{2067}"))
   expect not is_allowed("\u{202e}abc\u{202c} e \{name}", "\u{202c}", "")
