@@ -27,9 +27,11 @@ pub fn reads_the_same(before: Message, after: Message) -> Bool {
 fn adds_at_start(was: [Char], now: [Char]) -> Bool {
   claim result == not starts_apart(was, now)
 
+  attached = was.find_where(char => char.is_space()) else was.size
   for index, char in now {
     if char.is_space() { break }
-    if not stands_apart(char) and was.get(index) != char { return true }
+    was_attached = index < attached and was[index] == char
+    if not stands_apart(char) and not was_attached { return true }
   }
 
   false
