@@ -18,6 +18,14 @@ test "a sample suits its own language, or all if it has none" {
     == [true, true, false]
 }
 
+test "a language is the same in any case, however its accents and spaces were typed" {
+  entry = templates("template,language,text\nhello,português,Olá")[0]
+  typed = each("PORTUGUÊS", "Portugue\u{302}s", "português\u{a0}", "\u{a0}")
+  expect entry.is_in(samples("sample,language\na,{typed}")[0].language)
+  expect entry.is_in(approvals("language,from,to\n{typed},á,a")[0].language)
+  expect entry.language == "português" and not entry.is_in("portugues")
+}
+
 test "a mistake is reported with its line" {
   expect templates("template,text\n") fails BadInput {
     line: 1,
