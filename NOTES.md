@@ -24,7 +24,8 @@
   basic alphabet, and a substitution for "ã" doesn't match it.
 - A letter and a separate accent, or an emoji that's made of several characters, may be cut between
   those characters. The phone joins them again.
-- Languages are compared whole, ignoring case, so "pt" doesn't cover "pt-BR".
+- Languages are compared whole, so "pt" doesn't cover "pt-BR". Case, spaces at the ends and whether
+  an accent is typed apart make no difference.
 - A template is refused if no sample suits it, or if a placeholder has no column. An empty cell is
   an empty value.
 - A word of a template runs from one space to the next, without the punctuation and symbols at its

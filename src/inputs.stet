@@ -1,5 +1,6 @@
 // Reads the CSV files of templates, samples and approved substitutions.
 import csv
+import unicode
 import ./substitution { Pattern, Substitution }
 import ./template { Template }
 
@@ -38,7 +39,7 @@ type Row { line: Size, cells: Map<Text, Text> }
 
 fn Row.cell(self, column: Str) -> Str { @cells.get(column) else panic("the column is required") }
 
-fn Row.language(self) -> Text { @cell("language").trim().lower_ascii() }
+fn Row.language(self) -> Text { unicode.name_key(@cell("language")) }
 
 fn Row.error(self, reason: Str) -> BadInput { BadInput { line: @line, reason } }
 
