@@ -227,6 +227,13 @@ fn changes(rules: [(Str, Str)], source: Str) -> List<Text>? {
   found.substitutions.map(change => "{change.from}>{change.to}")
 }
 
+test "a stray joiner, a separate accent or half of a line ending can be removed" {
+  expect changes([("\u{200c}", "")], "Ola\u{200c} " + dots(70)) == ["\u{200c}>"]
+  expect changes([("\u{301}", "")], "Ola\u{301} " + dots(70)) == ["\u{301}>"]
+  expect changes([("\r", "")], "a\r\nb" + dots(157)) == ["\r>"]
+  expect changes([("\n", "")], "a\r\nb" + dots(157)) == ["\n>"]
+}
+
 test "a phrase that saves little doesn't hide words that save more" {
   rules = [
     ("por favor", "pf"),
