@@ -21,6 +21,23 @@ test reworded {
   "e\u{301} ❤\u{fe0f} ❤." => "e\u{301} ❤\u{fe0f} ."
 }
 
+fn with_one(from: Pattern, to: Str, wording: Str) -> Text {
+  message = Message { pieces: [Piece { origin: :wording, text: wording }] }
+  apply([Substitution { from, to }], message).text()
+}
+
+test "any character that follows a letter can be replaced" {
+  for point in 0..0x20000 {
+    char = Char.of(u32(point)) else continue
+    if char != 'a' { expect with_one("{char}", "b", "a{char}") == "ab" }
+  }
+}
+
+test "an emoji isn't matched inside another" {
+  emoji = each("🇵🇹🇫🇷", "👨\u{200d}👩\u{200d}👧", "👩🏽")
+  expect with_one(each("🇹", "🇹🇫", "👩", "👧", "👩\u{200d}👧"), "", emoji) == emoji
+}
+
 test "names and codes stay as they are" {
   expect reworded(`ã {name} ã {code} ã`) == "a João a para-Ã a"
   expect reworded(`VERÃO VERÃO25 VERÃO-{code}`) == "VERAO VERÃO25 VERÃO-para-Ã"
