@@ -33,8 +33,9 @@
   has a digit and isn't a plain number, so 9–18 is one too, or if it's attached to a placeholder.
   ’s, d’, l’, L’, nº, Nº, n.º and N.º stay wording beside a placeholder.
 - A substitution is case-sensitive, and applies throughout the wording. One character matches
-  anywhere, and anything longer only as whole words. The longest match wins, and a replacement isn't
-  replaced again.
+  anywhere, and anything longer only as whole words. But a letter isn't matched without its separate
+  accent, nor an emoji inside a longer one, so "❤" doesn't match "❤" with U+FE0F after it. The
+  longest match wins, and a replacement isn't replaced again.
 - Substitutions aren't suggested if they'd put anything but punctuation or a currency sign between a
   name or a code and the nearest space, or leave no space between two of them. So "€" → "E" isn't
   suggested for `{amount}€`. Nor may they add or remove a character that overrides, embeds or

@@ -1,7 +1,7 @@
 // Applies substitutions to a message's wording.
 import unicode
 import ./message { Message, Piece }
-import ./words { is_word_char }
+import ./words { clings, is_word_char }
 
 pub type Pattern = Text where not it.is_empty()
 pub data Substitution { from: Pattern, to: Text }
@@ -50,7 +50,7 @@ fn reword(substitutions: [Substitution], wording: Str) -> Text {
       at += substitution.from.size
       done = at
     } else {
-      at += unicode.first_graphemes(wording[at..], 1).size
+      at += wording[at..].first_chars(1).size
     }
   }
 
@@ -70,8 +70,9 @@ fn longest_match(substitutions: [Substitution], wording: Str, at: Int) -> read S
   substitutions[try longest]
 }
 
-// A pattern never matches a letter without its accent, or half of an emoji. One character matches
-// anywhere, but a longer pattern can't start or end inside a word.
+// A pattern never matches a letter without its accent, or one emoji inside another. Otherwise one
+// character matches anywhere, even an accent by itself or half of a CR LF. A longer pattern can't
+// start or end inside a word.
 pub inline fn matches_at(pattern: Str, wording: Str, at: Int) -> Bool {
   // Most patterns fail at the first byte, which is much quicker to compare.
   wording[at] == pattern[0]
@@ -81,7 +82,11 @@ pub inline fn matches_at(pattern: Str, wording: Str, at: Int) -> Bool {
 
 fn is_whole(pattern: Str, wording: Str, at: Int) -> Bool {
   length = unicode.grapheme_count(pattern)
-  if unicode.first_graphemes(wording[at..], length) != pattern { return false }
+  if unicode.grapheme_start(wording, at) != at
+      or unicode.first_graphemes(wording[at..], length) != pattern {
+    return pattern.char_list() is [char] and (clings(char) or char is '\r' | '\n')
+  }
+
   length == 1 or not (is_inside_word(wording, at) or is_inside_word(wording, at + pattern.size))
 }
 

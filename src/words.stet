@@ -16,6 +16,9 @@ fn is_mark(char: Char) -> Bool {
   unicode.category(char) is :nonspacing_mark | :spacing_mark | :enclosing_mark
 }
 
+// Whether it's seen as part of the character before it, as a separate accent or a joiner is.
+pub fn clings(char: Char) -> Bool { unicode.grapheme_count("a{char}") == 1 }
+
 // These are written against a placeholder, as in "{name}’s", without being part of a code.
 const affixes: List<Text> = ["’s", "d’", "l’", "L’", "nº", "Nº", "n.º", "N.º"]
 
