@@ -264,3 +264,31 @@ test "the best of ten substitutions is found in a message of 1,000 bytes" {
   expect found.parts == 6
   expect found.substitutions.map(change => change.to).join("") == "abcde"
 }
+
+const abbreviations: List<(Text, Text)> = [
+  ("por favor", "pf"),
+  ("obrigado", "obg"),
+  ("para", "p/"),
+  ("com", "c/"),
+  ("que", "q"),
+  ("encomenda", "enc."),
+  ("avenida", "av."),
+  ("minutos", "min"),
+  ("documento", "doc."),
+  ("cliente", "cl."),
+  ("segunda", "seg."),
+  ("sexta", "sex."),
+  ("de", "d"),
+  ("loja", "lj"),
+]
+
+test "a phrase that saves little doesn't hide a long list of abbreviations" {
+  source = "Caro cliente Ana, a sua encomenda LX-20417 esta na loja da avenida de Roma, de segunda"
+    + " a sexta. Venha com o documento que indicou para a levantar em cinco minutos, por favor e"
+    + " obrigado."
+
+  phrase: List<(Text, Text)> = [("por favor e obrigado", "por favor, obrigado")]
+  rules = each(phrase + abbreviations, phrase + abbreviations + abbreviations)
+  offered = rules.map(((from, to)) => Substitution { from, to })
+  expect suggest(standard_carrier(), offered, filled(source + dots(each(0..=20))))?.parts == 1
+}
