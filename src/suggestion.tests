@@ -183,6 +183,12 @@ fn pattern(source: Source, words: [Text]) -> Text {
   words[Int(start) % words.size..].first_items(count).join(" ")
 }
 
+fn subsets(substitutions: [Substitution]) -> List<List<Substitution>> {
+  var sets: List<List<Substitution>> = [[]]
+  for substitution in substitutions { sets += sets.map(set => set + [substitution]) }
+  sets
+}
+
 test "no set of letters, words and phrases saves more, whatever the limits" (
   rules: PhraseRules,
   drawn: Words,
@@ -204,12 +210,7 @@ test "no set of letters, words and phrases saves more, whatever the limits" (
   harmless = offered.filter(alone => reads_the_same(message, apply([alone], message)))
 
   var fewest = original_parts
-  for subset in 0..1 << harmless.size {
-    var chosen = List<Substitution>()
-    for index, substitution in harmless {
-      if (subset >> index) & 1 == 1 { chosen.push(substitution) }
-    }
-
+  for chosen in subsets(harmless) {
     changed = apply(chosen, message)
     parts = carrier.count_parts(changed.text())
     expect might_beat(carrier, chosen, message, parts + 1)
@@ -219,6 +220,34 @@ test "no set of letters, words and phrases saves more, whatever the limits" (
 
   found = suggest(carrier, offered, message)
   expect found?.parts == if fewest < original_parts { some(fewest) } else { none }
+}
+
+// The limit is just what the best set needs, so no lesser set will do.
+test "the best set is found among many substitutions that make no difference" (
+  rules: PhraseRules,
+  drawn: Words,
+  place: Size,
+) {
+  alphabet = Alphabet.load()
+  words: List<Text> = drawn.map(word => word.text)
+  capitals = "BCDFGHKLNPQRVWYZ"
+  message = filled("{words.join(" ")} {capitals}" + dots(100))
+  offered = rules.map(((from, to)) => Substitution { from: pattern(from, words), to: to.text })
+    + [Substitution { from: "á", to: "a" }]
+
+  least = subsets(offered)
+      .map(chosen => apply(chosen, message).text())
+      .filter(text => alphabet.encoding(text) is :basic)
+      .map(text => alphabet.units(:basic, text))
+      .min()
+    else panic("the last substitution leaves only basic characters")
+
+  exact = Limits { ..limits.standard, basic: Sizes { single: least, multi: least } }
+  carrier = Carrier { alphabet, limits: exact }
+  idle = capitals.chars.map(char => Substitution { from: "{char}", to: "{char.lower_ascii()}" })
+  at = place % (offered.size + 1)
+  found = suggest(carrier, offered[..at] + idle + offered[at..] + offered, message)
+  expect (found?.parts else carrier.count_parts(message.text())) == 1
 }
 
 fn changes(rules: [(Str, Str)], source: Str) -> List<Text>? {
