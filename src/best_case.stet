@@ -3,30 +3,23 @@
 import ./alphabet { Alphabet, Encoding }
 import ./message { Message }
 import ./packing { Carrier }
-import ./substitution { Substitution, matches_at }
+import ./substitution { Substitution, longest_match, matches_at }
 
-// Whether some set of these substitutions might give fewer parts than `to_beat`. This supposes that
-// each match could be taken or left by itself, and that no room is wasted at the end of a part.
-pub fn might_beat(
-  carrier: Carrier,
-  offered: [Substitution],
-  message: Message,
-  to_beat: Int,
-) -> Bool {
+// The sets that have all of `kept`, followed by any of `optional`.
+pub data Sets { kept: [Substitution], optional: [Substitution] }
+
+// Whether one of these sets might give fewer parts than `to_beat`. This supposes that each optional
+// match could be taken or left by itself, and that no room is wasted at the end of a part.
+pub fn might_beat(carrier: Carrier, sets: Sets, message: Message, to_beat: Int) -> Bool {
   to_beat > 1 and Encoding.all.any(encoding => {
     sizes = carrier.sizes(encoding)
-    least_units(carrier.alphabet, encoding, offered, message) is some(units)
+    least_units(carrier.alphabet, encoding, sets, message) is some(units)
       and (units <= sizes.single or units.ceil_div(sizes.multi) < to_beat)
   })
 }
 
 // Returns none if no choice of matches brings the message into this encoding.
-fn least_units(
-  alphabet: Alphabet,
-  encoding: Encoding,
-  offered: [Substitution],
-  message: Message,
-) -> Int? {
+fn least_units(alphabet: Alphabet, encoding: Encoding, sets: Sets, message: Message) -> Int? {
   var units = 0
   for piece in message.pieces {
     if piece.origin is not :wording { units += try sent_units(alphabet, encoding, piece.text) }
@@ -34,31 +27,31 @@ fn least_units(
 
   for piece in message.pieces {
     if piece.origin is :wording {
-      units += try shortest_wording(alphabet, encoding, offered, piece.text)
+      units += try shortest_wording(alphabet, encoding, sets, piece.text)
     }
   }
 
   units
 }
 
-fn shortest_wording(
-  alphabet: Alphabet,
-  encoding: Encoding,
-  offered: [Substitution],
-  wording: Str,
-) -> Int? {
+fn shortest_wording(alphabet: Alphabet, encoding: Encoding, sets: Sets, wording: Str) -> Int? {
   // The fewest units that the wording up to each byte can be turned into.
   var shortest: List<Int?> = List.filled(wording.size + 1, none)
   shortest[0] = 0
   for at in 0..wording.size {
     so_far = shortest[at] else continue
-    kept = wording[at..].first_chars(1)
-    if sent_units(alphabet, encoding, kept) is some(units) {
-      lower(edit shortest[at + kept.size], so_far + units)
+
+    // What happens here unless an optional substitution takes over.
+    sure = longest_match(sets.kept, wording, at)
+    char = wording[at..].first_chars(1)
+    (from, to) = if sure is some(found) { (found.from[..], found.to[..]) } else { (char, char) }
+    if sent_units(alphabet, encoding, to) is some(units) {
+      lower(edit shortest[at + from.size], so_far + units)
     }
 
-    for substitution in offered {
-      if matches_at(substitution.from, wording, at)
+    for substitution in sets.optional {
+      if (sure is none or substitution.from.size > from.size)
+          and matches_at(substitution.from, wording, at)
           and sent_units(alphabet, encoding, substitution.to) is some(units) {
         lower(edit shortest[at + substitution.from.size], so_far + units)
       }

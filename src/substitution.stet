@@ -58,7 +58,7 @@ fn reword(substitutions: [Substitution], wording: Str) -> Text {
 }
 
 // Of two that are as long, the first wins.
-fn longest_match(substitutions: [Substitution], wording: Str, at: Int) -> read Substitution? {
+pub fn longest_match(substitutions: [Substitution], wording: Str, at: Int) -> read Substitution? {
   var longest: Int? = none, size = 0
   for index, substitution in substitutions {
     if substitution.from.size > size and matches_at(substitution.from, wording, at) {

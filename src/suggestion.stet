@@ -1,6 +1,6 @@
 // Looks for approved substitutions that would save a part.
 import ./alphabet { Alphabet, Encoding }
-import ./best_case { might_beat }
+import ./best_case { Sets, might_beat }
 import ./message { Message }
 import ./packing { Carrier }
 import ./reading { keeps_surroundings, reads_the_same }
@@ -45,7 +45,7 @@ pub fn suggest(carrier: Carrier, approved: [Substitution], message: Message) -> 
 
     if not occurs_in(substitution, message) { continue }
     alone = try_out(carrier, [substitution], message) else continue
-    harmless.push(substitution)
+    harmless.push_unique(substitution)
     if alone.parts < parts { savings.push(alone) }
   }
 
@@ -77,8 +77,11 @@ fn search(
 ) -> Suggestion? {
   claim if result is some(found) { is_saving(carrier, offered, message, found, to_beat) }
 
+  // A long pattern can hide shorter ones, so the floor is closer once the long ones are settled.
+  longest_first = offered.sorted_by(substitution => -substitution.from.size)
+
   var best: Suggestion? = none
-  var pending: List<(List<Substitution>, Int)> = [(copy offered, 0)]
+  var pending: List<(List<Substitution>, Int)> = [(longest_first, 0)]
   for _ in 0..min(max_sets, max_bytes_searched / (message.text().size + 1)) {
     invariant every entry in pending { approved_only(offered, entry.0) }
     invariant if best is some(found) { is_saving(carrier, offered, message, found, to_beat) }
@@ -86,7 +89,8 @@ fn search(
     // The first `kept` substitutions stay, so that no set is reached twice.
     (set, kept) = pending.pop() else break
     fewest = best?.parts else to_beat
-    if not might_beat(carrier, set, message, fewest) { continue }
+    reachable = Sets { kept: set[..kept], optional: set[kept..] }
+    if not might_beat(carrier, reachable, message, fewest) { continue }
     for index in kept..set.size { pending.push((without(set, index), index)) }
     if try_out(carrier, set, message) is some(trial) and trial.parts < fewest { best = trial }
   }

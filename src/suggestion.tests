@@ -213,8 +213,12 @@ test "no set of letters, words and phrases saves more, whatever the limits" (
   for chosen in subsets(harmless) {
     changed = apply(chosen, message)
     parts = carrier.count_parts(changed.text())
-    expect might_beat(carrier, chosen, message, parts + 1)
-    expect might_beat(carrier, offered, message, parts + 1)
+    for count in 0..=chosen.size {
+      kept = chosen[..count]
+      expect might_beat(carrier, Sets { kept, optional: chosen[count..] }, message, parts + 1)
+      expect might_beat(carrier, Sets { kept, optional: offered }, message, parts + 1)
+    }
+
     if reads_the_same(message, changed) { fewest = min(fewest, parts) }
   }
 
