@@ -12,6 +12,11 @@ test "a spreadsheet's semicolons and byte order mark are understood" {
   expect found.size == 1 and found[0].values.get("name") == "Silva, Ana, Dra."
 }
 
+test "a heading may have commas or a line break in a file with semicolons" {
+  heading = each("Rua, número, andar, porta", "\"Morada\n(rua)\"")
+  expect samples("sample;language;{heading}\r\nana;;x\r\n").map(sample => sample.name) == ["ana"]
+}
+
 test "a sample suits its own language, or all if it has none" {
   entry = templates("template,language,text\nhello,pt,Olá")[0]
   expect samples("sample,language\na,\nb,PT\nc,en").map(sample => entry.is_in(sample.language))
