@@ -17,6 +17,19 @@ test "a heading may have commas or a line break in a file with semicolons" {
   expect samples("sample;language;{heading}\r\nana;;x\r\n").map(sample => sample.name) == ["ana"]
 }
 
+type Mark = Char where it is 'a' | ',' | ';' | '\t' | '|' | '"' | '\n'
+
+test "a file is read as it was written, whatever its separator and other headings" (
+  marks: List<Mark>,
+) {
+  text = "x{marks.map(mark => "{mark}").join("")}x"
+  var writer = csv.Writer.for_programs(each(',', ';', '\t', '|'))
+  writer.write_row([text, "sample", "language"])
+  writer.write_row([text, "ana", ""])
+  start = each("", "\u{feff}", "\u{feff}\r\n")
+  expect samples("{start}{writer.take_text()}").map(sample => sample.values[text]) == [text]
+}
+
 test "a sample suits its own language, or all if it has none" {
   entry = templates("template,language,text\nhello,pt,Olá")[0]
   expect samples("sample,language\na,\nb,PT\nc,en").map(sample => entry.is_in(sample.language))
