@@ -49,11 +49,23 @@ fn rows(text: Str, required: [Str]) -> List<Row> {
   }
 }
 
+// A spreadsheet in Portugal saves with semicolons.
+const separators: List<csv.Separator> = [',', ';', '\t', '|']
+
+// Messages and headings may be full of punctuation, so this goes by the columns that we need.
+fn find_separator(text: Str, required: [Str]) -> csv.Separator {
+  separators.min_by(separator => count_missing(text, separator, required))
+    else panic("there are separators")
+}
+
+fn count_missing(text: Str, separator: csv.Separator, required: [Str]) -> Int {
+  var reader = csv.reader(text, separator)
+  _ = reader.next() catch csv.ParseError(_) { return required.size }
+  required.count(column => not reader.row.any(name => name.trim() == column))
+}
+
 fn read_rows(text: Str, required: [Str]) -> List<Row> {
-  // A spreadsheet in Portugal saves with semicolons. Only the header is a fair guide to that, since
-  // messages are full of punctuation.
-  (header, _) = text.trim_start().cut('\n')
-  var reader = csv.named_reader(text, csv.guess_separator(header))
+  var reader = csv.named_reader(text, find_separator(text, required))
   reader.rename_columns(name => name.trim())
   for column in required {
     if not reader.names.has(column) {
