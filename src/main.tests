@@ -129,6 +129,15 @@ test "report suggests only what's approved for the template's language" with sce
   })
 }
 
+test "a suggestion shows which invisible characters to replace" with scenarios {
+  with_tool(() => {
+    write_file("t.csv", "template,language,text\nhi,fr,Oui\u{a0}! Non\u{202f}! Bon\u{200b}")
+    write_file("a.csv", "language,from,to\n,\u{a0}, \n,\u{202f}, \n,\u{200b},")
+    output = run_command("report t.csv s.csv --price 1 --approved a.csv {small_limits}").stdout
+    expect output.contains(`with "\u200b" → "", "\u00a0" → " ", "\u202f" → " "`)
+  })
+}
+
 fn refused(message: Str) -> CommandResult {
   CommandResult { exit_code: 2, stderr: "parts: {message}\n" }
 }
