@@ -47,3 +47,13 @@ test quoted {
 test "quoted text reads back exactly" (text: Text) {
   expect json.decode<Text>(quoted(text)) == text
 }
+
+test "no quoted character looks like nothing, like a space or like part of its quote" {
+  for point in 0..=0x10ffff {
+    char = Char.of(u32(point)) else continue
+    shown = quoted("{char}")
+    expect unicode.first_graphemes(shown, 1) == `"`
+    expect not shown.chars.any(unicode.is_default_ignorable)
+    expect shown.chars.any(each => each.is_space()) == (char == ' ')
+  }
+}
