@@ -2,13 +2,15 @@
 import json
 import unicode
 import ./alphabet { Encoding }
+import ./words { clings }
 
-// Writes text as a JSON string, so that spaces at its ends and line breaks can be seen, and a
-// control character can't act on the terminal.
+// Writes text as a JSON string, so that each of its characters can be seen, and a control character
+// can't act on the terminal.
 pub fn quoted(text: Str) -> Text {
   var shown = ""
   for char in json.quote(text).chars {
-    if not char.is_unsafe_to_print() {
+    sits_on_quote = shown == `"` and clings(char)
+    if is_visible(char) and not sits_on_quote {
       shown.push_char(char)
       continue
     }
@@ -17,6 +19,11 @@ pub fn quoted(text: Str) -> Text {
   }
 
   shown
+}
+
+// The plain space counts, since no other space is shown as it is.
+fn is_visible(char: Char) -> Bool {
+  unicode.is_printable(char) and not unicode.is_default_ignorable(char)
 }
 
 // Quotes a name only if it isn't safe to print as it is.
@@ -53,7 +60,9 @@ test "no quoted character looks like nothing, like a space or like part of its q
     char = Char.of(u32(point)) else continue
     shown = quoted("{char}")
     expect unicode.first_graphemes(shown, 1) == `"`
-    expect not shown.chars.any(unicode.is_default_ignorable)
+    expect not shown.chars.any(
+      each => unicode.is_default_ignorable(each) or each.is_unsafe_to_print()
+    )
     expect shown.chars.any(each => each.is_space()) == (char == ' ')
   }
 }
