@@ -30,6 +30,11 @@ test "a character that can't be seen is shown by its code" {
     == ["1 part with plain letters for U+00A0 U+0303 U+202E ’ (U+2019) in the wording"]
 }
 
+test "a letter and its separate accent become one plain letter" {
+  expect explained("Ola\u{301} " + dots(156))
+    == ["1 part with plain letters for U+0301 in the wording"]
+}
+
 test "details are blamed for their length when the wording alone would fit" {
   expect explained(`{name}{code}{name}` + dots(150), "Maria", "A")
     == [`1 part without the length of {name} (10 units), {code} (1 unit)`]
