@@ -1,3 +1,4 @@
+import unicode
 import ./helpers { dots, filled, standard_carrier }
 
 fn explained(source: Str, name: Str = "", code: Str = "") -> List<Text> {
@@ -33,6 +34,20 @@ test "a character that can't be seen is shown by its code" {
 test "a letter and its separate accent become one plain letter" {
   expect explained("Ola\u{301} " + dots(156))
     == ["1 part with plain letters for U+0301 in the wording"]
+}
+
+type Accented = Char where it is 'á' | 'ã' | 'ç' | 'é' | 'ệ' | 'ő'
+type AccentedLetters = List<Accented> where it.size <= 20
+type Length = Int where 155 <= it <= 165
+
+test "the parts with plain letters don't depend on how the accents were typed" (
+  letters: AccentedLetters,
+  length: Length,
+) {
+  text = "ã" + letters.map(letter => "{letter}").join("") + dots(length - 1 - letters.size)
+  typed = each(text, unicode.nfd(text))
+  expected = if length <= 160 { "1 part with plain" } else { "2 parts with plain" }
+  expect explained(typed).any(cause => cause.starts_with(expected))
 }
 
 test "details are blamed for their length when the wording alone would fit" {
