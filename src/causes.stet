@@ -3,6 +3,7 @@ import ./alphabet { Class }
 import ./display
 import ./message { Message, Origin }
 import ./packing { Carrier }
+import ./words { clings }
 
 // Each cause has the number of parts that the message would take without it.
 pub type Cause =
@@ -37,10 +38,15 @@ fn costly_characters(carrier: Carrier, message: Message) -> Cause? {
   :characters(parts, found)
 }
 
+// A separate accent needs no letter of its own.
 fn parts_with_plain_letters(carrier: Carrier, text: Str, replaced: [Class]) -> Size {
   var plain = ""
   for char in text.chars {
-    plain.push_char(if replaced.has(carrier.alphabet.class(char)) { 'a' } else { char })
+    if not replaced.has(carrier.alphabet.class(char)) {
+      plain.push_char(char)
+    } else if not clings(char) {
+      plain.push('a')
+    }
   }
 
   carrier.count_parts(plain)
