@@ -38,7 +38,8 @@ pub proof fn no_cutting_needs_fewer(carrier: Carrier, message: Str, cuts: [Text]
   require cuts.join("") == message
 
   spec encoding = carrier.alphabet.encoding(message)
-  claim if is_within(carrier.alphabet, encoding, cuts, carrier.sizes(encoding)) {
+  spec sizes = if encoding is :basic { carrier.limits.basic } else { carrier.limits.unicode }
+  claim if is_within(carrier.alphabet, encoding, cuts, sizes) {
     carrier.count_parts(message) <= cuts.size
   }
 
