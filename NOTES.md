@@ -6,6 +6,17 @@
   like a code, by the rule below. These can't be told from other words if they're typed straight
   into a template, and have to be made placeholders: a name, a code with no digit, a plain number
   such as 20417, a code with a space in it such as AÇÃO 25, and a sign at either end of a code.
+  Otherwise "Ã" → "A" turns the coupon VERÃO into VERAO. Should every word in capitals be protected?
+  Then ATENÇÃO would keep its message in Unicode too.
+- **Should links and e-mail addresses be protected?** They're wording unless they have a digit or a
+  placeholder, so "ç" → "c" and "ã" → "a" turn loja.pt/devolução into loja.pt/devolucao, which may
+  not exist. For now, make such a link a placeholder.
+- **Should a sample that suits no template be refused?** It's left out without a word, so that one
+  file of samples can serve several of templates. But so is one whose language is mistyped.
+- **Are there templates in languages without spaces, such as Chinese?** A sentence there counts as
+  one word, so a phrase inside it doesn't match, and it's a code if it touches a placeholder. Parts
+  are counted correctly, but few savings are suggested.
+- **Should the report say when its search for savings gave up?** It doesn't now. The limit is below.
 - **Which basic alphabet does the carrier use?** We assume GSM 03.38 with its extension table, and
   without the Portuguese shift tables. With those, á, ã and ç would be cheap.
 
@@ -21,7 +32,7 @@
 - An empty message costs one part.
 - A limit is at least 2, and a longer message's limit can't be above that of a single part.
 - Text is never trimmed or normalized. An accent that's typed apart from its letter is outside the
-  basic alphabet, and a substitution for "ã" doesn't match it.
+  basic alphabet, and a substitution for "ã" doesn't match it. `split` counts a byte order mark too.
 - A letter and a separate accent, or an emoji that's made of several characters, may be cut between
   those characters. The phone joins them again.
 - Languages are compared whole, so "pt" doesn't cover "pt-BR". Case, spaces at the ends and whether

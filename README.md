@@ -24,6 +24,9 @@ That prints [example/report.txt](example/report.txt), which ends with a table of
 
 João's message gets no suggestion, because only changing his name would help.
 
+Use a placeholder for a name, a link or a code with no digit. Typed straight into a template, it's
+taken for ordinary wording, and a suggestion may change it.
+
 The files are UTF-8 CSV, with commas or semicolons. A sample or a substitution with no language
 applies to every language.
 
@@ -88,9 +91,11 @@ read from the files, and stop before anything is formatted or printed.
 - Reading the command line and the files, including that a language's case is ignored.
 - Recognizing codes, with every character below U+3100 as the one that joins a code's groups.
 - That the characters which are allowed beside a name never become part of it. Every one is tried.
-- Matching substitutions in the wording. Phrases are compared with a model on lists of words.
+- Matching and replacing in the wording, and that the rest of it is kept. Phrases are compared with
+  a model on lists of words.
 - That the best saving is found when it takes several substitutions, and that none of those listed
   is spare. The search is compared with trying every set of letters, words and phrases, under small
-  limits. It can miss a saving if over ten substitutions occur in a message, or it has over 1,000
-  bytes, since it may then give up.
+  limits, and among many substitutions that make no difference. It can miss a saving if over ten
+  substitutions occur in a message, or it has over 1,000 bytes, since it may then give up without
+  saying so.
 - The causes, the costs in money, and all that's printed. The table is compared with a plain count.
