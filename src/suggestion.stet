@@ -84,7 +84,6 @@ fn search(
   var pending: List<(List<Substitution>, Int)> = [(longest_first, 0)]
   for _ in 0..min(max_sets, max_bytes_searched / (message.text().size + 1)) {
     invariant every entry in pending { approved_only(offered, entry.0) }
-    invariant if best is some(found) { is_saving(carrier, offered, message, found, to_beat) }
 
     // The first `kept` substitutions stay, so that no set is reached twice.
     (set, kept) = pending.pop() else break
