@@ -13,12 +13,6 @@
   not exist. For now, make such a link a placeholder.
 - **Should a sample that suits no template be refused?** It's left out without a word, so that one
   file of samples can serve several of templates. But so is one whose language is mistyped.
-- **Are there templates in languages without spaces, such as Chinese?** A sentence there counts as
-  one word, so a phrase inside it doesn't match, and it's a code if it touches a placeholder. Parts
-  are counted correctly, but few savings are suggested.
-- **Should the report say when its search for savings gave up?** It doesn't now. The limit is below.
-- **Which basic alphabet does the carrier use?** We assume GSM 03.38 with its extension table, and
-  without the Portuguese shift tables. With those, á, ã and ç would be cheap.
 
 ## Rules that must always hold
 1. Joining the parts gives back the exact message.
@@ -29,6 +23,7 @@
 6. Characters are classified by the old C module, and by nothing else.
 
 ## Other rules
+- The basic alphabet is GSM 03.38 with its extension table, and no shift tables.
 - An empty message costs one part.
 - A limit is at least 2, and a longer message's limit can't be above that of a single part.
 - Text is never trimmed or normalized. An accent that's typed apart from its letter is outside the
@@ -43,6 +38,8 @@
   ends. Hyphens, underscores and slashes count as letters there, and ª and º don't. It's a code if it
   has a digit and isn't a plain number, so 9–18 is one too, or if it's attached to a placeholder.
   ’s, d’, l’, L’, nº, Nº, n.º and N.º stay wording beside a placeholder.
+- Suggestions are meant for languages with spaces. In Chinese, parts are counted correctly, but a
+  sentence is one word, so few savings are found.
 - A substitution is case-sensitive, and applies throughout the wording. One character matches
   anywhere, and anything longer only as whole words. But a letter isn't matched without its separate
   accent, nor an emoji inside a longer one, so "❤" doesn't match "❤" with U+FE0F after it. The
@@ -52,7 +49,8 @@
   suggested for `{amount}€`. Nor may they add or remove a character that overrides, embeds or
   isolates the direction of the text. One that would do any of that by itself isn't used at all.
 - The suggestion is the set of substitutions with fewest parts. The search of one message stops after
-  1,024 sets or a megabyte of text, which covers every set of ten substitutions in 1,000 bytes.
+  1,024 sets or a megabyte of text, which covers every set of ten substitutions in 1,000 bytes. The
+  report doesn't say when it stopped there.
 - A suggestion lists only the substitutions that its saving needs. It's for one sample's message, and
   the column "if substituted" gives each message its own suggestion.
 - Characters are blamed if plain letters in their place would save a part, and details if the
