@@ -233,3 +233,71 @@ fn write_rows(file: Str, header: Str, rows: [Text]) {
 }
 
 fn squeezed(line: Str) -> Text { line.words().list().join(" ") }
+
+const plain_letters: List<Text> = ["pt,á,a", "pt,ã,a", "pt,ç,c", "pt,õ,o", "pt,Ã,A"]
+
+fn report_for_ana(template_rows: [Text], approved: [Text] = plain_letters) -> CommandResult {
+  write_rows("t.csv", "template,language,text", template_rows)
+  write_rows("s.csv", "sample,language,name", ["ana,,Ana Silva"])
+  write_rows("a.csv", "language,from,to", approved)
+  run_command("report t.csv s.csv --price 0.045 --approved a.csv")
+}
+
+test "a link isn't changed to save a part, and the wording around one is" with scenarios {
+  with_tool(() => {
+    outcome = report_for_ana([
+      `return,pt,"Olá {name}, para devolver a sua encomenda visite loja.pt/devolução, ou passe na loja do Chiado."`,
+      `swap,pt,"Olá {name}, para trocar a sua encomenda visite loja.pt/trocas, ou passe amanhã na loja do Chiado."`,
+    ])
+
+    expect outcome == printed([
+      "return (pt)",
+      "  ana: 2 parts, 98 Unicode units, 0.090",
+      "    1 part with plain letters for á in the wording; ç ã in a code in the template",
+      "",
+      "swap (pt)",
+      "  ana: 2 parts, 100 Unicode units, 0.090",
+      "    1 part with plain letters for á ã in the wording",
+      `    save 1 part (0.045) with "á" → "a", "ã" → "a"`,
+      `      "Ola Ana Silva, para trocar a sua encomenda visite loja.pt/trocas, ou passe amanha na loja do Chiado."`,
+      "",
+      "template  language  messages  parts  old estimate   cost  if substituted",
+      "return    pt               1      2         0.090  0.090           0.090",
+      "swap      pt               1      2         0.090  0.090           0.045",
+      "total                      2      4         0.180  0.180           0.135",
+    ])
+  })
+}
+
+test "an address and a link in capitals are codes, and a missing space makes no link"
+    with scenarios {
+  with_tool(() => {
+    outcome = report_for_ana([
+      `mail,pt,"Olá {name}, se tiver perguntas sobre a sua encomenda escreva para apoio@promoção.pt."`,
+      `caps,pt,"Olá {name}, veja todos os descontos desta semana em LOJA.PT/AÇÃO e poupe dez por cento."`,
+      `typo,pt,"Olá {name}, a sua encomenda saiu hoje do nosso centro e chega amanhã.Obrigado pela compra."`,
+    ])
+
+    expect outcome == printed([
+      "mail (pt)",
+      "  ana: 2 parts, 87 Unicode units, 0.090",
+      "    1 part with plain letters for á in the wording; ç ã in a code in the template",
+      "",
+      "caps (pt)",
+      "  ana: 2 parts, 90 Unicode units, 0.090",
+      "    1 part with plain letters for á in the wording; Ã in a code in the template",
+      "",
+      "typo (pt)",
+      "  ana: 2 parts, 93 Unicode units, 0.090",
+      "    1 part with plain letters for á ã in the wording",
+      `    save 1 part (0.045) with "á" → "a", "ã" → "a"`,
+      `      "Ola Ana Silva, a sua encomenda saiu hoje do nosso centro e chega amanha.Obrigado pela compra."`,
+      "",
+      "template  language  messages  parts  old estimate   cost  if substituted",
+      "mail      pt               1      2         0.090  0.090           0.090",
+      "caps      pt               1      2         0.090  0.090           0.090",
+      "typo      pt               1      2         0.090  0.090           0.045",
+      "total                      3      6         0.270  0.270           0.225",
+    ])
+  })
+}
