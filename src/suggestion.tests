@@ -86,6 +86,41 @@ test "whatever is approved, a name is still seen as the same word" (
   }
 }
 
+const punctuation = ascii_set("(),")
+
+type LinkLetter = Char where it is 'a' | 'ç' | 'ã' | 'é' | 'ж'
+type LinkPart = List<LinkLetter> where 2 <= it.size <= 4
+type LinkKind = site | page | query | address
+
+fn letters(part: LinkPart) -> Text { part.map(letter => "{letter}").join("") }
+
+fn link_of(kind: LinkKind, host: Str, domain: Str, rest: Str) -> Text {
+  match kind {
+    :site => "www.{host}.{domain}"
+    :page => "{host}.{domain}/{rest}"
+    :query => "https://{host}.{domain}/?{rest}={rest}#{rest}"
+    :address => "{rest}@{host}.{domain}"
+  }
+}
+
+// The message is one unit over the limit, so losing any character would save a part.
+test "whatever is approved, a link or an address is still there to be followed" (
+  kind: LinkKind,
+  parts: [LinkPart; 3],
+  to: Neighbors,
+) {
+  carrier = standard_carrier()
+  plain = link_of(kind, letters(parts[0]), letters(parts[1]), letters(parts[2]))
+  link = each(plain, unicode.upper(plain), unicode.nfd(plain))
+  text = each("Vá a {link} sim ", "Vá a ({link}), sim ")
+  message = filled(text + dots(71 - text.char_count()))
+  patterns = text.chars.map(char => "{char}") + [link, " a ", " sim"]
+  for from in patterns {
+    found = suggest(carrier, [Substitution { from, to: spelled(to) }], message) else continue
+    expect unicode.words(found.message.text()).any(word => word.trim_chars(punctuation) == link)
+  }
+}
+
 test "a message that stays in Unicode can still be shortened" {
   expect suggested(`Olá {name}…😀` + dots(61), "João") == "1: 😀>"
 }

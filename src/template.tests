@@ -1,3 +1,5 @@
+import unicode
+
 const values: Map<Text, Text> = Map.of_pairs([("name", "João"), ("código", "\{name}")])
 
 fn filled(source: Str) -> Text { Template.parse(source).fill(values).text() }
@@ -52,5 +54,34 @@ test "any character but a space joins the groups of a code" {
     if joiner.is_space() or joiner is '{' | '}' { continue }
     expect codes("já AÇÃO{joiner}25, já") == ["AÇÃO{joiner}25"]
     expect codes("já AÇÃO{joiner}\{number}{joiner}Ã, já") == ["AÇÃO{joiner}", "{joiner}Ã"]
+  }
+}
+
+table Sign | text: Str  | kind: Str {
+  small    | "ã"        | "s"
+  apart    | "a\u{303}" | "s"
+  capital  | "Ж"        | "C"
+  caseless | "字"       | "x"
+  dot      | "."        | "."
+  ordinal  | "º"        | "?"
+  hyphen   | "-"        | "?"
+}
+
+test "a word is a link just if it has a letter, a dot, and two small letters or two capitals" {
+  var words: List<List<Sign>> = [[]]
+  for _ in 0..5 {
+    words = words.flat_map(word => Sign.all.map(sign => word + [sign]))
+  }
+
+  for signs in words {
+    kinds = signs.map(sign => sign.kind).join("")
+    is_link = ["s.ss", "C.ss", "x.ss", "s.CC", "C.CC", "x.CC"].any(shape => kinds.contains(shape))
+    word = signs.map(sign => sign.text).join("")
+    found = codes("já {word} já")
+    if is_link {
+      expect found == [unicode.trim_where(word, char => char is '.' | 'º')]
+    } else {
+      expect found == []
+    }
   }
 }
