@@ -8,9 +8,6 @@
   such as 20417, a code with a space in it such as AÇÃO 25, and a sign at either end of a code.
   Otherwise "Ã" → "A" turns the coupon VERÃO into VERAO. Should every word in capitals be protected?
   Then ATENÇÃO would keep its message in Unicode too.
-- **Should links and e-mail addresses be protected?** They're wording unless they have a digit or a
-  placeholder, so "ç" → "c" and "ã" → "a" turn loja.pt/devolução into loja.pt/devolucao, which may
-  not exist. For now, make such a link a placeholder.
 - **Should a sample that suits no template be refused?** It's left out without a word, so that one
   file of samples can serve several of templates. But so is one whose language is mistyped.
 
@@ -18,7 +15,8 @@
 1. Joining the parts gives back the exact message.
 2. A character that takes two units is never split between parts.
 3. No part is over its size limit, and we never count more parts than the message needs.
-4. A suggestion never touches a customer's name or a reference code, and never joins anything to one.
+4. A suggestion never touches a customer's name, a reference code, a link or an address, and never
+   joins anything to one.
 5. A suggestion uses only approved substitutions, and really saves a part.
 6. Characters are classified by the old C module, and by nothing else.
 
@@ -38,6 +36,8 @@
   ends. Hyphens, underscores and slashes count as letters there, and ª and º don't. It's a code if it
   has a digit and isn't a plain number, so 9–18 is one too, or if it's attached to a placeholder.
   ’s, d’, l’, L’, nº, Nº, n.º and N.º stay wording beside a placeholder.
+- In README.md's rule for links, a letter is of any script, with any separate accents. ª, º, hyphens,
+  underscores and slashes aren't letters there.
 - Suggestions are meant for languages with spaces. In Chinese, parts are counted correctly, but a
   sentence is one word, so few savings are found.
 - A substitution is case-sensitive, and applies throughout the wording. One character matches

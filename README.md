@@ -24,8 +24,15 @@ That prints [example/report.txt](example/report.txt), which ends with a table of
 
 João's message gets no suggestion, because only changing his name would help.
 
-Use a placeholder for a name, a link or a code with no digit. Typed straight into a template, it's
-taken for ordinary wording, and a suggestion may change it.
+A word of a template is a link or an address if it has a dot with a letter straight before it, and
+two small letters or two capitals straight after it. It's then a code in every way. So
+`loja.pt/devolução`, `apoio@promoção.pt` and `LOJA.PT/AÇÃO` stay as typed, while `amanhã.Obrigado`
+and `V.Exª` are wording. The rule goes by shape alone. It misses `Loja.Pt/ação` and `intranet/ação`,
+and leaves out any sign at a link's end, such as a closing bracket. It also takes `amanhã.obrigado`
+for a link, which can hide a saving.
+
+Use a placeholder for a name, a code with no digit, or a link that the rule misses. Typed straight
+into a template, it's taken for ordinary wording, and a suggestion may change it.
 
 The files are UTF-8 CSV, with commas or semicolons. A sample or a substitution with no language
 applies to every language.
@@ -90,6 +97,8 @@ read from the files, and stop before anything is formatted or printed.
   its old estimate.
 - Reading the command line and the files, including that a language's case is ignored.
 - Recognizing codes, with every character below U+3100 as the one that joins a code's groups.
+- Recognizing links and addresses. The rule is tried on every word of five letters and signs of seven
+  kinds, and generated links are looked for in the suggestions.
 - That the characters which are allowed beside a name never become part of it. Every one is tried.
 - Matching and replacing in the wording, and that the rest of it is kept. Phrases are compared with
   a model on lists of words.

@@ -17,6 +17,7 @@ test reworded {
   "não, anão"             => "n, anao"
   "para para já"          => "p/ agora"
   "parar apara x.pt/para" => "parar apara x.pt/para"
+  "x/para"                => "x/para"
   "e"                     => "ã"
   "e\u{301} ❤\u{fe0f} ❤." => "e\u{301} ❤\u{fe0f} ."
 }

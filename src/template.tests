@@ -38,6 +38,8 @@ test codes {
   `Olá AÇÃO-{number}/São fim`                  => ["AÇÃO-", "/São"]
   `{a}Ã{b}`                                    => ["Ã"]
   `Olá “{name}”, são 25€ até já`               => []
+  "(loja.pt/devolução), apoio@promoção.pt."    => ["loja.pt/devolução", "apoio@promoção.pt"]
+  "LOJA.PT/AÇÃO amanhã.Obrigado V.Exª n.ºs"    => ["LOJA.PT/AÇÃO"]
   `2ª via, nº{number}`                         => []
   "Use AÇÃO.25 ou “AÇÃO#25”."                  => ["AÇÃO.25", "AÇÃO#25"]
   "(1ºVERÃO) 25.AÇÃO.SÃO…"                     => ["1ºVERÃO", "25.AÇÃO.SÃO"]

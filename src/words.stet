@@ -1,16 +1,17 @@
-// Tells a template's ordinary words from the reference codes that are typed into it.
+// Tells a template's ordinary words from the reference codes and links that are typed into it.
 import unicode
 import ./message { Piece, joined }
 
 pub fn is_word_char(char: Char) -> Bool { is_base(char) or is_mark(char) }
 
-// What a word can start with. That includes hyphens, underscores and slashes. The ordinal signs of
-// "2ª" and "nº" count as punctuation, though Unicode calls them letters.
+// What a word can start with. That includes hyphens, underscores and slashes.
 fn is_base(char: Char) -> Bool {
-  if char is 'ª' | 'º' { return false }
   if char is '-' | '\u{2010}' | '\u{2011}' | '_' | '/' { return true }
-  unicode.is_letter(char) or unicode.is_digit(char)
+  is_letter(char) or unicode.is_digit(char)
 }
+
+// The ordinal signs of "2ª" and "nº" count as punctuation, though Unicode calls them letters.
+fn is_letter(char: Char) -> Bool { char is not 'ª' | 'º' and unicode.is_letter(char) }
 
 fn is_mark(char: Char) -> Bool {
   unicode.category(char) is :nonspacing_mark | :spacing_mark | :enclosing_mark
@@ -49,7 +50,8 @@ pub fn find_codes(text: Str, follows_detail: Bool, precedes_detail: Bool) -> Lis
 
 // Where the code starts and ends in a run of characters with no space. Anything can join the groups
 // of a code, so only the punctuation at the run's free ends is left out. What remains is a code if
-// it's attached to a placeholder, as in AÇÃO#{number}, or has a digit and isn't a plain number.
+// it's attached to a placeholder, as in AÇÃO#{number}, or is a link, or has a digit and isn't a
+// plain number.
 fn code_in(run: Str, follows_detail: Bool, precedes_detail: Bool) -> (Int, Int)? {
   (opening, _) = unicode.split_prefix_where(run, char => not is_base(char))
   (body, closing) = unicode.split_suffix_where(run, char => not is_base(char))
@@ -62,9 +64,32 @@ fn code_in(run: Str, follows_detail: Bool, precedes_detail: Bool) -> (Int, Int)?
   is_code = if follows_detail or precedes_detail {
     not affixes.has(word)
   } else {
-    word.chars.any(unicode.is_digit)
-      and not word.chars.all(char => unicode.is_digit(char) or is_mark(char))
+    is_link(word) or (word.chars.any(unicode.is_digit) and not is_plain_number(word))
   }
 
   if is_code { (start, end) } else { none }
+}
+
+fn is_plain_number(word: Str) -> Bool {
+  word.chars.all(char => unicode.is_digit(char) or is_mark(char))
+}
+
+// A link or an address has a dot between a letter and two small letters or two capitals, which
+// "amanhã.Obrigado" hasn't. A separate accent is part of its letter.
+fn is_link(word: Str) -> Bool {
+  if not word.has('.') { return false }
+
+  chars = word.chars.filter(char => not is_mark(char))
+  for at in 1..chars.size - 2 {
+    if chars[at] == '.' and is_letter(chars[at - 1]) and is_one_case(chars[at + 1], chars[at + 2]) {
+      return true
+    }
+  }
+
+  false
+}
+
+fn is_one_case(first: Char, second: Char) -> Bool {
+  category = unicode.category(first)
+  category is :lowercase_letter | :uppercase_letter and unicode.category(second) == category
 }
