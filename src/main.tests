@@ -301,3 +301,60 @@ test "an address and a link in capitals are codes, and a missing space makes no 
     ])
   })
 }
+
+test "a marked coupon isn't changed, and other capitals are wording" with scenarios {
+  with_tool(() => {
+    outcome = report_for_ana([
+      `coupon,pt,"Olá {name}, use o cupão {=VERÃO} na loja do Chiado e receba dez por cento de desconto."`,
+      `notice,pt,ATENÇÃO {name}: use o cupão {=SOL 25} na loja do Chiado e receba dez por cento de desconto.`,
+    ])
+
+    expect outcome == printed([
+      "coupon (pt)",
+      "  ana: 2 parts, 86 Unicode units, 0.090",
+      "    1 part with plain letters for á ã in the wording; Ã in a code in the template",
+      "",
+      "notice (pt)",
+      "  ana: 2 parts, 91 Unicode units, 0.090",
+      "    1 part with plain letters for Ã ã in the wording",
+      `    save 1 part (0.045) with "ã" → "a", "Ã" → "A"`,
+      `      "ATENÇAO Ana Silva: use o cupao SOL 25 na loja do Chiado e receba dez por cento de desconto."`,
+      "",
+      "template  language  messages  parts  old estimate   cost  if substituted",
+      "coupon    pt               1      2         0.090  0.090           0.090",
+      "notice    pt               1      2         0.090  0.090           0.045",
+      "total                      2      4         0.180  0.180           0.135",
+    ])
+  })
+}
+
+test "marked text is a code, and isn't among the customer's details" with scenarios {
+  with_tool(() => {
+    outcome = report_for_ana(
+      [`signed,pt,"Olá {name}, por favor ligue-nos. Cumprimentos, {=Conceição Simões}, Chiado"`],
+      plain_letters + ["pt,por favor,pf", "pt,Conceição,C."],
+    )
+
+    expect outcome == printed([
+      "signed (pt)",
+      "  ana: 2 parts, 74 Unicode units, 0.090",
+      "    1 part with plain letters for á in the wording; ç ã õ in a code in the template",
+      `    1 part without the length of {name} (9 units)`,
+      `    save 1 part (0.045) with "por favor" → "pf"`,
+      `      "Olá Ana Silva, pf ligue-nos. Cumprimentos, Conceição Simões, Chiado"`,
+      "",
+      "template  language  messages  parts  old estimate   cost  if substituted",
+      "signed    pt               1      2         0.090  0.090           0.045",
+      "total                      1      2         0.090  0.090           0.045",
+    ])
+  })
+}
+
+test "marked text that's empty or only spaces is refused" with scenarios {
+  with_tool(() => {
+    for blank in [`{=}`, `{= }`, "\{=\u{a0} }"] {
+      expect report_for_ana([`ok,pt,Olá {name}`, "empty,pt,Use o cupão {blank} hoje"])
+        == refused(`t.csv:3: there's no text between {= and }`)
+    }
+  })
+}
