@@ -61,6 +61,15 @@ test "whatever is approved, the details are still in the text" (
   expect text.starts_with(name) and text.ends_with(code) and text.size >= name.size + code.size
 }
 
+test "whatever is approved, marked text is still in the message" (
+  substitutions: List<Substitution>,
+  drawn: Text,
+) {
+  marked = drawn.replace(`{`, "ã").replace(`}`, " ") + each("Ã", "★ ")
+  hostile = substitutions + marked.char_list().map(char => Substitution { from: "{char}", to: "" })
+  expect apply(hostile, filled("\{={marked}}")).text() == marked
+}
+
 // Each of these starts or ends with another.
 table Word | text: Str {
   ja       | "já"

@@ -8,6 +8,7 @@ pub table SyntaxError | message: Str {
   unclosed            | "a \{ isn't closed (write \{\{ for a brace)"
   unopened            | "a } closes nothing (write }} for a brace)"
   unnamed             | "a placeholder has no name"
+  empty_mark          | "there's no text between \{= and }"
 }
 
 pub data MissingValue { name: Text }
@@ -18,7 +19,7 @@ pub type Template { pieces: List<Piece> }
 const braces = ascii_set("\{}")
 
 // What a template says, however it's divided into pieces.
-spec type Token = byte(u8) | placeholder(List<u8>)
+spec type Token = byte(u8) | code(u8) | placeholder(List<u8>)
 
 // The syntax of a template, a byte at a time.
 spec fn read(source: [u8]) -> [Token] fails SyntaxError {
@@ -29,24 +30,43 @@ spec fn read(source: [u8]) -> [Token] fails SyntaxError {
   if source.get(1) == first { return [Token.byte(first)] + read(source[2..]) }
   if first == '}' { fail :unopened }
 
-  (name, some(after)) = source[1..].cut('}') else fail :unclosed
-  if name.has('{') { fail :unclosed }
-  if utf8_chars(name).all(is_blank_char) { fail :unnamed }
-  [Token.placeholder(name.trim())] + read(after)
+  (inside, some(after)) = source[1..].cut('}') else fail :unclosed
+  if inside.has('{') { fail :unclosed }
+  if inside.first() == '=' {
+    if utf8_chars(inside[1..]).all(is_blank_char) { fail :empty_mark }
+    return protected(inside[1..]) + read(after)
+  }
+
+  if utf8_chars(inside).all(is_blank_char) { fail :unnamed }
+  [Token.placeholder(inside.trim())] + read(after)
 }
 
 spec fn literal(text: [u8]) -> [Token] { text.map(byte => Token.byte(byte)) }
 
+spec fn protected(text: [u8]) -> [Token] { text.map(byte => Token.code(byte)) }
+
 spec fn tokens(pieces: [Piece]) -> [Token] { pieces.flat_map(tokens_of) }
 
 spec fn tokens_of(piece: Piece) -> [Token] {
-  if piece.origin is :detail(name) { [Token.placeholder(name.bytes)] } else { literal(piece.text) }
+  match piece.origin {
+    :wording => literal(piece.text)
+    :code => protected(piece.text)
+    :detail(name) => [Token.placeholder(name.bytes)]
+  }
+}
+
+// They're the same, except that text which wasn't marked may have been recognized as a code too.
+spec fn agrees(parsed: [Token], written: [Token]) -> Bool {
+  parsed.size == written.size and every i, token in written {
+    parsed[i] == token or (token is :byte(byte) and parsed[i] == Token.code(byte))
+  }
 }
 
 pub fn Template.parse(source: Str) -> Template {
-  // **Each placeholder is marked as a detail, in its place, and all the other text is kept.**
+  // **Each placeholder is a detail and all marked text is a code, each in its place, and all the
+  // other text is kept.**
   claim if succeeds {
-    read(source) succeeds and tokens(result.pieces) == read(source)
+    read(source) succeeds and agrees(tokens(result.pieces), read(source))
   }
 
   claim if read(source) succeeds { succeeds }
@@ -55,7 +75,7 @@ pub fn Template.parse(source: Str) -> Template {
   while rest.find_in(braces) is some(at) {
     invariant (read(source) succeeds) == (read(rest) succeeds)
     invariant if read(rest) succeeds {
-      read(source) == tokens(pieces) + literal(wording) + read(rest)
+      agrees(tokens(pieces) + literal(wording) + read(rest), read(source))
     }
 
     proof plain_text_is_literal(rest, at)
@@ -86,7 +106,7 @@ pub fn Template.parse(source: Str) -> Template {
 }
 
 fn add_wording(edit pieces: List<Piece>, wording: Str, precedes_detail: Bool) {
-  claim tokens(pieces) == tokens(old pieces) + literal(wording)
+  claim agrees(tokens(pieces), tokens(old pieces) + literal(wording))
 
   found = words.find_codes(wording, follows_detail: not pieces.is_empty(), precedes_detail)
   proof typed_pieces_are_literal(found)

@@ -87,3 +87,28 @@ test "a word is a link just if it has a letter, a dot, and two small letters or 
     }
   }
 }
+
+// Short texts with spaces, signs, digits and separate accents in any place.
+type Typed = Char where it is 'Ã' | 's' | '2' | ' ' | '.' | '’' | '★' | '=' | '\u{303}'
+
+fn typed(chars: [Typed]) -> Text { chars.map(char => "{char}").join("") }
+
+test "marked text is a code where a placeholder would be a detail, and the message is the same" (
+  before: List<Typed>,
+  inside: List<Typed>,
+  after: List<Typed>,
+) {
+  (opening, marked, closing) = (typed(before), typed(inside), typed(after))
+  source = "{opening}\{={marked}}{closing}"
+  if marked.chars.all(char => char == ' ') {
+    expect Template.parse(source) fails SyntaxError.empty_mark
+    return
+  }
+
+  expected = Template.parse("{opening}\{name}{closing}").pieces.map(piece => {
+    if piece.origin is :detail(_) { Piece { origin: :code, text: marked } } else { piece }
+  })
+
+  expect Template.parse(source).pieces == expected
+  expect filled(source) == filled(opening + marked + closing)
+}

@@ -14,5 +14,5 @@ proof fn plain_text_is_literal(source: [u8], end: Int) {
 
 proof fn typed_pieces_are_literal(pieces: [Piece]) {
   require every piece in pieces { piece.origin is :wording | :code }
-  claim tokens(pieces) == literal(joined(pieces))
+  claim agrees(tokens(pieces), literal(joined(pieces)))
 }
