@@ -1,13 +1,6 @@
 # Notes
 
 ## Open questions
-- **How is a name or a reference code recognized?** SPEC.md doesn't say. Every value that fills a
-  placeholder is protected, whatever its column is called. So is a word of the template that looks
-  like a code, by the rule below. These can't be told from other words if they're typed straight
-  into a template, and have to be made placeholders: a name, a code with no digit, a plain number
-  such as 20417, a code with a space in it such as AÇÃO 25, and a sign at either end of a code.
-  Otherwise "Ã" → "A" turns the coupon VERÃO into VERAO. Should every word in capitals be protected?
-  Then ATENÇÃO would keep its message in Unicode too.
 - **Should a sample that suits no template be refused?** It's left out without a word, so that one
   file of samples can serve several of templates. But so is one whose language is mistyped.
 
@@ -15,10 +8,11 @@
 1. Joining the parts gives back the exact message.
 2. A character that takes two units is never split between parts.
 3. No part is over its size limit, and we never count more parts than the message needs.
-4. A suggestion never touches a customer's name, a reference code, a link or an address, and never
-   joins anything to one.
+4. A suggestion never touches a customer's name, a reference code, a link, an address or marked text,
+   and never joins anything to one.
 5. A suggestion uses only approved substitutions, and really saves a part.
 6. Characters are classified by the old C module, and by nothing else.
+7. Marking text never changes the message that's sent, its units or its parts.
 
 ## Other rules
 - The basic alphabet is GSM 03.38 with its extension table, and no shift tables.
@@ -32,6 +26,9 @@
   an accent is typed apart make no difference.
 - A template is refused if no sample suits it, or if a placeholder has no column. An empty cell is
   an empty value.
+- Every value that fills a placeholder is protected, whatever its column is called.
+- Marked text of only zero-width spaces or joiners is refused too, as such a placeholder is. The `=`
+  comes straight after the brace, so `{ =x}` is a placeholder.
 - A word of a template runs from one space to the next, without the punctuation and symbols at its
   ends. Hyphens, underscores and slashes count as letters there, and ª and º don't. It's a code if it
   has a digit and isn't a plain number, so 9–18 is one too, or if it's attached to a placeholder.

@@ -31,15 +31,20 @@ and `V.Exª` are wording. The rule goes by shape alone. It misses `Loja.Pt/açã
 and leaves out any sign at a link's end, such as a closing bracket. It also takes `amanhã.obrigado`
 for a link, which can hide a saving.
 
-Use a placeholder for a name, a code with no digit, or a link that the rule misses. Typed straight
-into a template, it's taken for ordinary wording, and a suggestion may change it.
+Mark anything else that has to stay as typed, as in `{=VERÃO}` or `{=Conceição Simões}`. That goes
+for a name, a code with no digit or with a space, a plain number, a sign at a code's end, and a link
+that the rule misses. Unmarked, they're wording, even in capitals, and a suggestion may change them.
+- The message gets exactly what stands between `{=` and `}`, spaces included. It needs no column.
+- It can't hold a brace, be empty or be only spaces. `{{=x}}` is the plain text `{=x}`.
+- All of it is a code, and never one of the customer's details. Text that's attached to it is treated
+  as text attached to a placeholder is.
 
 The files are UTF-8 CSV, with commas or semicolons. A sample or a substitution with no language
 applies to every language.
 
 | File | Columns |
 |-|-|
-| templates | `template`, `language`, `text`. Write a placeholder as `{name}`, and a brace as `{{` or `}}` |
+| templates | `template`, `language`, `text`. Write a placeholder as `{name}`, marked text as `{=text}`, and a brace as `{{` or `}}` |
 | samples | `sample`, `language`, and one for each placeholder |
 | `--approved` (optional) | `language`, `from`, `to`. `from` is a character, a word or a phrase |
 
@@ -72,13 +77,13 @@ read from the files, and stop before anything is formatted or printed.
   encoding keeps to the limits with fewer parts.
 
 **Templates**
-- Every well-formed template is accepted, and no other. Each placeholder is marked as a detail, in
-  its place, and all the other text is kept.
+- Every well-formed template is accepted, and no other. Each placeholder becomes a detail and all
+  marked text a code, each in its place, and all the other text is kept.
 - A sample's values go in exactly as they are, and a message's text is its pieces joined.
 
 **Suggestions**
-- A suggestion leaves every sample value unchanged, and also each code that was recognized in the
-  template. Recognizing codes is only tested, and NOTES.md lists those that can't be recognized.
+- A suggestion leaves every sample value unchanged, and all marked text, and also each code, link or
+  address that was recognized in the template. Recognizing those is only tested.
 - A suggestion adds nothing but punctuation or a currency sign between a value or a code and the
   nearest space. It leaves a space in any wording that it changes between two of them, and adds or
   removes no character that overrides, embeds or isolates the direction of the text. This is checked

@@ -3,7 +3,7 @@ import ./display
 
 pub type Origin =
   | wording       // the template's own text
-  | code          // a reference code or a link that's typed into the template
+  | code          // a reference code, a link or marked text that's typed into the template
   | detail(Text)  // a customer's value for the placeholder of this name
 
 pub fn Origin.describe(self) -> Text {

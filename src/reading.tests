@@ -21,6 +21,12 @@ test "nothing is joined to a name or a code" {
   expect not is_allowed(`{name} {code}`, " ", each("", "."))
 }
 
+test "nothing is joined to a link or to marked text" {
+  code = each("loja.pt/ação", "apoio@loja.pt", `{=VERÃO}`, `{= SOL ★ }`)
+  expect not is_allowed("Use {code} já", each("Use ", " já"), each("s", "2", "-", "/", "\u{303}"))
+  expect not is_allowed("{code} {code}", " ", each("", "."))
+}
+
 // Every text of up to three spaces, full stops and letters.
 fn short_texts() -> List<Text> {
   marks = ["", " ", ".", "s"]

@@ -1,4 +1,5 @@
-// Templates such as "Olá {name}", where {{ and }} stand for single braces.
+// Templates such as "Olá {name}, use {=VERÃO}", where {=…} marks text as a code, and {{ and }}
+// stand for single braces.
 part proofs/parsing
 
 import ./message { Message, Origin, Piece, joined }
@@ -89,26 +90,36 @@ pub fn Template.parse(source: Str) -> Template {
     }
 
     if brace == '}' { fail SyntaxError.unopened }
-    (name, some(after)) = rest.cut('}') else fail SyntaxError.unclosed
-    if name.has('{') { fail SyntaxError.unclosed }
-    if name.is_blank() { fail SyntaxError.unnamed }
+    (inside, some(after)) = rest.cut('}') else fail SyntaxError.unclosed
+    if inside.has('{') { fail SyntaxError.unclosed }
+    piece = parse_braced(inside)
 
-    add_wording(edit pieces, wording, precedes_detail: true)
+    add_wording(edit pieces, wording, precedes_braced: true)
     wording.clear()
-    pieces.push(Piece { origin: :detail(name.trim()), text: "" })
+    pieces.push(piece)
     rest = after
   }
 
   proof plain_text_is_literal(rest, rest.size)
   wording.add(rest)
-  add_wording(edit pieces, wording, precedes_detail: false)
+  add_wording(edit pieces, wording, precedes_braced: false)
   Template { pieces }
 }
 
-fn add_wording(edit pieces: List<Piece>, wording: Str, precedes_detail: Bool) {
+fn parse_braced(inside: Str) -> Piece {
+  if inside.strip_prefix("=") is some(marked) {
+    if marked.is_blank() { fail SyntaxError.empty_mark }
+    return Piece { origin: :code, text: marked }
+  }
+
+  if inside.is_blank() { fail SyntaxError.unnamed }
+  Piece { origin: :detail(inside.trim()), text: "" }
+}
+
+fn add_wording(edit pieces: List<Piece>, wording: Str, precedes_braced: Bool) {
   claim agrees(tokens(pieces), tokens(old pieces) + literal(wording))
 
-  found = words.find_codes(wording, follows_detail: not pieces.is_empty(), precedes_detail)
+  found = words.find_codes(wording, follows_braced: not pieces.is_empty(), precedes_braced)
   proof typed_pieces_are_literal(found)
   pieces += found
 }

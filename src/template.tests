@@ -10,12 +10,17 @@ test filled {
   `{name}{ name }` => "JoãoJoão"
   `{{name}}`       => `{name}`
   `{{{name}}}`     => `{João}`
+  `{= a  b }{==}`  => " a  b ="
+  `{{=x}}`         => `{=x}`
+  `{{{=name}}}`    => `{name}`
   `a {código} b`   => `a {name} b`  // A value is never read as a template.
 }
 
 test "a stray brace is refused" {
-  expect Template.parse(each(`{`, `a {name`, `{a {name}`)) fails SyntaxError.unclosed
-  expect Template.parse(each(`}`, `{name}}`)) fails SyntaxError.unopened
+  expect Template.parse(
+    each(`{`, `a {name`, `{a {name}`, `{=a`, `{=a{{b}`)
+  ) fails SyntaxError.unclosed
+  expect Template.parse(each(`}`, `{name}}`, `{=a}}b}`)) fails SyntaxError.unopened
   expect Template.parse(each(`{}`, `{ }`)) fails SyntaxError.unnamed
 }
 
@@ -40,6 +45,8 @@ test codes {
   `Olá “{name}”, são 25€ até já`               => []
   "(loja.pt/devolução), apoio@promoção.pt."    => ["loja.pt/devolução", "apoio@promoção.pt"]
   "LOJA.PT/AÇÃO amanhã.Obrigado V.Exª n.ºs"    => ["LOJA.PT/AÇÃO"]
+  `“{=★AÇÃO 25 }”, {{=Ã}}`                     => ["★AÇÃO 25 "]
+  `d’{=Ávila} São{=Ã}-ão {=Zé}’s`              => ["Ávila", "São", "Ã", "-ão", "Zé"]
   `2ª via, nº{number}`                         => []
   "Use AÇÃO.25 ou “AÇÃO#25”."                  => ["AÇÃO.25", "AÇÃO#25"]
   "(1ºVERÃO) 25.AÇÃO.SÃO…"                     => ["1ºVERÃO", "25.AÇÃO.SÃO"]

@@ -23,8 +23,9 @@ pub fn clings(char: Char) -> Bool { unicode.grapheme_count("a{char}") == 1 }
 // These are written against a placeholder, as in "{name}’s", without being part of a code.
 const affixes: List<Text> = ["’s", "d’", "l’", "L’", "nº", "Nº", "n.º", "N.º"]
 
-// Divides the text between two placeholders into wording and codes.
-pub fn find_codes(text: Str, follows_detail: Bool, precedes_detail: Bool) -> List<Piece> {
+// Divides a stretch of a template into wording and codes. What's in braces on either side of it, a
+// placeholder or marked text, is treated the same.
+pub fn find_codes(text: Str, follows_braced: Bool, precedes_braced: Bool) -> List<Piece> {
   claim joined(result) == text
   claim every piece in result { piece.origin is :wording | :code }
 
@@ -34,7 +35,7 @@ pub fn find_codes(text: Str, follows_detail: Bool, precedes_detail: Bool) -> Lis
 
     at = text.size - rest.size
     (run, after) = unicode.split_prefix_where(rest, char => not char.is_space())
-    code = code_in(run, follows_detail and at == 0, precedes_detail and after.is_empty())
+    code = code_in(run, follows_braced and at == 0, precedes_braced and after.is_empty())
     if code is some((start, end)) {
       pieces.push(Piece { origin: :wording, text: text[done..at + start] })
       pieces.push(Piece { origin: :code, text: text[at + start..at + end] })
@@ -52,16 +53,16 @@ pub fn find_codes(text: Str, follows_detail: Bool, precedes_detail: Bool) -> Lis
 // of a code, so only the punctuation at the run's free ends is left out. What remains is a code if
 // it's attached to a placeholder, as in AÇÃO#{number}, or is a link, or has a digit and isn't a
 // plain number.
-fn code_in(run: Str, follows_detail: Bool, precedes_detail: Bool) -> (Int, Int)? {
+fn code_in(run: Str, follows_braced: Bool, precedes_braced: Bool) -> (Int, Int)? {
   (opening, _) = unicode.split_prefix_where(run, char => not is_base(char))
   (body, closing) = unicode.split_suffix_where(run, char => not is_base(char))
   (accents, _) = unicode.split_prefix_where(closing, is_mark)
-  start = if follows_detail { 0 } else { opening.size }
-  end = if precedes_detail { run.size } else { body.size + accents.size }
+  start = if follows_braced { 0 } else { opening.size }
+  end = if precedes_braced { run.size } else { body.size + accents.size }
   if start >= end { return none }
 
   word = run[start..end]
-  is_code = if follows_detail or precedes_detail {
+  is_code = if follows_braced or precedes_braced {
     not affixes.has(word)
   } else {
     is_link(word) or (word.chars.any(unicode.is_digit) and not is_plain_number(word))
