@@ -358,3 +358,25 @@ test "marked text that's empty or only spaces is refused" with scenarios {
     }
   })
 }
+
+test "samples in a language with no template are counted in a warning" with scenarios {
+  with_tool(() => {
+    write_rows("t.csv", "template,language,text", [`hello,pt,Bom dia {name}`])
+    write_rows("s.csv", "sample,language,name", [
+      "ana,pt,Ana Silva", "rui,ptt,Rui Costa", "eva,,Eva Lopes", "bia,PTT,Bia Reis",
+    ])
+    report = printed([
+      "hello (pt)",
+      "  ana: 1 part, 17 basic units, 0.045",
+      "  eva: 1 part, 17 basic units, 0.045",
+      "",
+      "template  language  messages  parts  old estimate   cost  if substituted",
+      "hello     pt               2      2         0.090  0.090           0.090",
+      "total                      2      2         0.090  0.090           0.090",
+    ])
+
+    warning = `parts: s.csv:3: no template in "ptt", samples left out: 2`
+    expect run_command("report t.csv s.csv --price 0.045")
+      == CommandResult { ..report, stderr: "{warning}\n" }
+  })
+}
