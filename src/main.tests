@@ -380,3 +380,43 @@ test "samples in a language with no template are counted in a warning" with scen
       == CommandResult { ..report, stderr: "{warning}\n" }
   })
 }
+
+// Samples are named by their lines in the file.
+test "every sample is either in the report or counted in a warning" (
+  first_template: Language,
+  other_templates: Languages,
+  drawn_samples: List<Language>,
+) with scenarios {
+  template_languages = [first_template] + other_templates
+  languages = drawn_samples + [Language.unstated]
+  with_tool(() => {
+    write_rows(
+      "t.csv",
+      "template,language,text",
+      template_languages.map(language => "t,{language.code},Oi"),
+    )
+    var rows = List<Text>()
+    for index, language in languages { rows.push("{index + 2},{language.code}") }
+    write_rows("s.csv", "sample,language", rows)
+    outcome = run_command("report t.csv s.csv --price 1")
+
+    var warnings = "", accounted_for = 0
+    for index, language in languages {
+      is_reported = outcome.stdout.contains("\n  {index + 2}: ")
+      expect is_reported == template_languages.any(other => language.covers(other))
+      code = language.code.lower_ascii()
+      if is_reported {
+        accounted_for += 1
+      } else if not languages[..index].any(other => other.code.lower_ascii() == code) {
+        count = languages.count(other => other.code.lower_ascii() == code)
+        warnings.add(
+          "parts: s.csv:{index + 2}: no template in \"{code}\", samples left out: {count}\n"
+        )
+        accounted_for += count
+      }
+    }
+
+    expect outcome.exit_code == 0 and outcome.stderr == warnings
+    expect accounted_for == languages.size
+  })
+}
