@@ -1,8 +1,7 @@
 # Notes
 
 ## Open questions
-- **Should a sample that suits no template be refused?** It's left out without a word, so that one
-  file of samples can serve several of templates. But so is one whose language is mistyped.
+None.
 
 ## Rules that must always hold
 1. Joining the parts gives back the exact message.
@@ -13,6 +12,7 @@
 5. A suggestion uses only approved substitutions, and really saves a part.
 6. Characters are classified by the old C module, and by nothing else.
 7. Marking text never changes the message that's sent, its units or its parts.
+8. Every sample is either in the report or counted in a warning, so long as there's a template.
 
 ## Other rules
 - The basic alphabet is GSM 03.38 with its extension table, and no shift tables.
@@ -26,6 +26,8 @@
   an accent is typed apart make no difference.
 - A template is refused if no sample suits it, or if a placeholder has no column. An empty cell is
   an empty value.
+- Warnings come in the order of each language's first sample, before the report. They show the
+  language in lower case, as quoted text. A sample with no language gets none, nor does a refused run.
 - Every value that fills a placeholder is protected, whatever its column is called.
 - Marked text of only zero-width spaces or joiners is refused too, as such a placeholder is. The `=`
   comes straight after the brace, so `{ =x}` is a placeholder.

@@ -48,6 +48,11 @@ applies to every language.
 | samples | `sample`, `language`, and one for each placeholder |
 | `--approved` (optional) | `language`, `from`, `to`. `from` is a character, a word or a phrase |
 
+Samples whose language has no template are left out, with one warning for each language on standard
+error. It gives the line of the first of them, and doesn't change the exit status.
+
+    parts: samples.csv:3: no template in "ptt", samples left out: 2
+
 `split` shows the parts of the message on standard input, each with its units. A final newline counts.
 
     $ printf 'abc€def' | tmp/main split --basic-single 6 --basic-multi 4
@@ -96,6 +101,8 @@ read from the files, and stop before anything is formatted or printed.
 **The report**
 - Each sample that suits a template has one finding, with the encoding, units and parts of its packed
   message. The totals of messages and parts count each finding once.
+- If there's a template, each sample either suits one or is counted among those that are left out in
+  its language, and never both. The warnings' lines, order and printing are only tested.
 
 ## What's only tested
 - The C module, whose classification is compared with the GSM 03.38 table for every character, and

@@ -68,6 +68,42 @@ pub fn audit(carrier: Carrier, entry: Entry, samples: [Sample], approvals: [Appr
   Audit { template: entry.name, language: entry.language, findings }
 }
 
+// The samples of one language that suit no template. `line` is that of the first.
+pub data LeftOut { line: Size, count: Int }
+
+// The languages come in the order of their first samples.
+pub fn left_out(entries: [Entry], samples: [Sample]) -> Map<Text, LeftOut> {
+  // **If there's a template, each sample either suits one or has its language listed.**
+  claim every sample in samples {
+    if not entries.is_empty() {
+      result.has(sample.language)
+        != any entry in entries { covers(sample.language, entry.language) }
+    }
+  }
+
+  claim every language, found in result {
+    language != "" and found.count == samples.count(sample => sample.language == language)
+  }
+
+  with_template = Set.of(entries.map(entry => entry.language))
+  var by_language = Map<Text, LeftOut>()
+  for index, sample in samples {
+    invariant every language: Text {
+      (by_language.get(language)?.count else 0)
+        == if language == "" or with_template.has(language) {
+          0
+        } else {
+          samples[..index].count(each => each.language == language)
+        }
+    }
+
+    if sample.language.is_empty() or with_template.has(sample.language) { continue }
+    by_language.get_or_insert(sample.language, LeftOut { line: sample.line, count: 0 }).count += 1
+  }
+
+  by_language
+}
+
 spec fn covers(language: Str, template_language: Str) -> Bool {
   language == "" or language == template_language
 }

@@ -7,7 +7,7 @@ import ./template { Template }
 // A language is kept in lower case. In a sample or an approval, an empty one stands for every
 // language.
 pub data Entry { line: Size, name: Text, language: Text, template: Template }
-pub data Sample { name: Text, language: Text, values: Map<Text, Text> }
+pub data Sample { line: Size, name: Text, language: Text, values: Map<Text, Text> }
 pub data Approval { language: Text, substitution: Substitution }
 
 pub data BadInput { line: Size, reason: Text }
@@ -24,7 +24,7 @@ pub fn templates(text: Str) -> List<Entry> {
 
 pub fn samples(text: Str) -> List<Sample> {
   rows(text, ["sample", "language"]).map(row => {
-    Sample { name: row.cell("sample"), language: row.language(), values: row.cells }
+    Sample { line: row.line, name: row.cell("sample"), language: row.language(), values: row.cells }
   })
 }
 

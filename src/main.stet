@@ -3,7 +3,8 @@ import cli
 import io
 import system
 import ./alphabet { Alphabet }
-import ./audit { audit }
+import ./audit { LeftOut, audit, left_out }
+import ./display
 import ./inputs { BadInput }
 import ./limits { Limit, Limits, Sizes }
 import ./packing { Carrier }
@@ -70,9 +71,18 @@ fn run_report(carrier: Carrier, options: ReportOptions) -> Text {
     fail refusal(options.templates, e)
   }
 
-  report.render(audits, options.price) catch price.CostTooLarge(_) {
+  output = report.render(audits, options.price) catch price.CostTooLarge(_) {
     fail Refusal { message: "--price is too large to add up" }
   }
+
+  // This comes last, since a run that's refused gets no warning.
+  for language, found in left_out(entries, samples) { warn(options.samples, language, found) }
+  output
+}
+
+fn warn(file: cli.File, language: Str, found: LeftOut) {
+  reason = "no template in {display.quoted(language)}, samples left out: {found.count}"
+  Log.line("parts: {system.unquoted_line("{file}:{found.line}: {reason}")}")
 }
 
 fn run(options: Options) -> Text {

@@ -420,3 +420,45 @@ test "every sample is either in the report or counted in a warning" (
     expect accounted_for == languages.size
   })
 }
+
+test "each warning is one line, and they come in the order of the file" with scenarios {
+  with_tool(() => {
+    long = "x".repeat(2000)
+    write_rows("s.csv", "sample,language,name", [
+      "a,zz,\"Ana\nSilva\"",
+      "b,,Bia",
+      "",
+      "c,\"p\n\"\"t\",Rui",
+      "d, ZZ ,Eva",
+      "e,{long},Ivo",
+    ])
+
+    expect run_command("report t.csv s.csv --price 1").stderr
+      == printed([
+        `parts: s.csv:2: no template in "zz", samples left out: 2`,
+        `parts: s.csv:6: no template in "p\n\"t", samples left out: 1`,
+        "parts: s.csv:9: no template in \"{long}\", samples left out: 1",
+      ]).stdout
+  })
+}
+
+test "with no template at all, only the samples that have a language get a warning" with scenarios {
+  with_tool(() => {
+    write_file("t.csv", "template,language,text")
+    outcome = run_command("report t.csv s.csv --price 1")
+    expect outcome.exit_code == 0
+    expect outcome.stderr == "parts: s.csv:4: no template in \"pt\", samples left out: 1\n"
+  })
+}
+
+test "a run that's refused gets no warning" with scenarios {
+  with_tool(() => {
+    write_file("s.csv", "sample,language,name\nana,,Ana\nrui,ptt,Rui")
+    expect run_command("report t.csv s.csv --price 9000000000000")
+      == refused("--price is too large to add up")
+
+    write_file("s.csv", "sample,language,name\nana,pt,Ana\nrui,enn,Rui")
+    expect run_command("report t.csv s.csv --price 1")
+      == refused(`t.csv:3: no sample suits the language "en"`)
+  })
+}
