@@ -462,3 +462,21 @@ test "a run that's refused gets no warning" with scenarios {
       == refused(`t.csv:3: no sample suits the language "en"`)
   })
 }
+
+test "a letter that looks like one of ours is blamed with its code" with scenarios {
+  with_tool(() => {
+    outcome = report_for_ana([
+      "ready,en,\"Hello \{name}, your p\u{430}rcel is ready and waiting for you at our Chiado shop until the end of the week.\"",
+    ])
+
+    expect outcome == printed([
+      "ready (en)",
+      "  ana: 2 parts, 103 Unicode units, 0.090",
+      "    1 part with plain letters for \u{430} (U+0430) in the wording",
+      "",
+      "template  language  messages  parts  old estimate   cost  if substituted",
+      "ready     en               1      2         0.090  0.090           0.090",
+      "total                      1      2         0.090  0.090           0.090",
+    ])
+  })
+}
