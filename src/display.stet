@@ -66,3 +66,17 @@ test "no quoted character looks like nothing, like a space or like part of its q
     expect shown.chars.any(each => each.is_space()) == (char == ' ')
   }
 }
+
+test "every character is shown with its code, except for the Latin letters up to U+024F" {
+  for point in 0..=0x10ffff {
+    char = Char.of(u32(point)) else continue
+    code = "U+{point.hex(4).upper_ascii()}"
+    if unicode.is_letter(char) and point <= 0x24f {
+      expect character(char) == "{char}"
+    } else if unicode.is_letter(char) or unicode.is_punctuation_or_symbol(char) {
+      expect character(char) == "{char} ({code})"
+    } else {
+      expect character(char) == code
+    }
+  }
+}
