@@ -55,6 +55,7 @@ None.
 - Characters are blamed if plain letters in their place would save a part, and details if the
   message would take fewer parts without them, in the same encoding. Both can be blamed at once.
   Each character counts as one plain letter, and a separate accent or a joiner as none.
+- A blamed sign, or letter above U+024F, is followed by its code: `а (U+0430)`.
 - Quoted text is a JSON string. A character that can't be seen, such as a no-break space, is written
   as its code: `"\u00a0"`.
 - A line shows the old estimate only if it's wrong. The table counts each message once.

@@ -31,12 +31,15 @@ pub fn label(name: Str) -> Text {
   if name.char_list().any(char => char.is_unsafe_to_print()) { quoted(name) } else { name }
 }
 
-// Punctuation has look-alikes, such as ’ and ', so it gets its code too. A space or a lone accent
-// can't be seen, and gets only that.
+const last_plain_letter: Char = '\u{24f}'  // the end of Latin Extended-B
+
+// Punctuation has look-alikes, such as ’ and ', and so do the letters of other scripts, so they get
+// their codes too. A space or a lone accent can't be seen, and gets only that.
 pub fn character(char: Char) -> Text {
   code = "U+{Int(char).hex(4).upper_ascii()}"
-  if unicode.is_letter(char) { return "{char}" }
-  if unicode.is_punctuation_or_symbol(char) { "{char} ({code})" } else { code }
+  is_letter = unicode.is_letter(char)
+  if is_letter and char <= last_plain_letter { return "{char}" }
+  if is_letter or unicode.is_punctuation_or_symbol(char) { "{char} ({code})" } else { code }
 }
 
 pub fn parts(count: Int) -> Text { count.with_noun("part", "parts") }
