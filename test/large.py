@@ -49,3 +49,18 @@ letters = "abcdefghijklmnopqrstuvwxyz"
 write("t.csv", ["template,language,text", "hard,pt," + letters + "€" * 140])
 write("a.csv", ["language,from,to"] + [f",{letter},{letter.upper()}" for letter in letters])
 assert run(*report)[-1].split() == ["total", "1", "3", "0.10", "0.15", "0.15"]
+
+# One template with 20,000 links and as many marked coupons. They keep it in Unicode.
+write("t.csv", ["template,language,text", "links,pt," + "já loja.pt/ação {=VERÃO} " * 20_000])
+write("a.csv", ["language,from,to", ",á,a", ",ç,c", ",ã,a", ",Ã,A"])
+assert run(*report)[-1].split() == ["total", "1", "6568", "328.40", "328.40", "328.40"]
+
+# 100,000 samples in 50,000 languages that have no template.
+write("t.csv", ["template,language,text", "short,pt,Olá"])
+write("s.csv", ["sample,language", "only,"] + [f"s{n},x{n % 50_000}" for n in range(100_000)])
+warned = subprocess.run(
+    [os.environ["PROGRAM"], *report], capture_output=True, text=True, check=True, timeout=120
+)
+assert warned.stderr.splitlines() == [
+    f'parts: s.csv:{n + 3}: no template in "x{n}", samples left out: 2' for n in range(50_000)
+]
