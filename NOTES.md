@@ -1,7 +1,9 @@
 # Notes
 
 ## Open questions
-None.
+- **May a suggestion put punctuation against a link?** A link is a code in every way, so it may, by
+  the rule below: "…" → "..." turns `loja.pt/ação…` into `loja.pt/ação...`. We don't count that as
+  joining, but a phone might take such signs for part of the link.
 
 ## Rules that must always hold
 1. Joining the parts gives back the exact message.

@@ -112,6 +112,7 @@ read from the files, and stop before anything is formatted or printed.
 - Recognizing links and addresses. The rule is tried on every word of five letters and signs of seven
   kinds, and generated links are looked for in the suggestions.
 - That the characters which are allowed beside a name never become part of it. Every one is tried.
+- That text attached to marked text is treated as it is beside a placeholder.
 - Matching and replacing in the wording, and that the rest of it is kept. Phrases are compared with
   a model on lists of words.
 - That the best saving is found when it takes several substitutions, and that none of those listed
