@@ -1,9 +1,9 @@
 # Notes
 
 ## Open questions
-- **May a suggestion put punctuation against a link?** A link is a code in every way, so it may, by
-  the rule below: "…" → "..." turns `loja.pt/ação…` into `loja.pt/ação...`. We don't count that as
-  joining, but a phone might take such signs for part of the link.
+- **Should a saving of a thousand or more have commas?** The ticket for `revise` shows them only in
+  counts. Money is written as `report` writes it, so a line can read "parts 90,000 → 60,000, saves
+  1350.000".
 
 ## Rules that must always hold
 1. Joining the parts gives back the exact message.
@@ -15,6 +15,12 @@
 6. Characters are classified by the old C module, and by nothing else.
 7. Marking text never changes the message that's sent, its units or its parts.
 8. Every sample is either in the report or counted in a warning, so long as there's a template.
+9. A new template, filled for any customer, is the old message with just the listed substitutions. So
+   `report` on the written file gives exactly the sum that `revise` counted.
+10. An edit always lowers the sum of its samples' parts, and uses only substitutions approved for its
+    language.
+11. No edit changes a customer's details, a code, a link or marked text, or joins anything to one.
+12. `revise` never replaces a file, and never leaves part of one. A refused run writes nothing.
 
 ## Other rules
 - The basic alphabet is GSM 03.38 with its extension table, and no shift tables.
@@ -49,6 +55,8 @@
   name or a code and the nearest space, or leave no space between two of them. So "€" → "E" isn't
   suggested for `{amount}€`. Nor may they add or remove a character that overrides, embeds or
   isolates the direction of the text. One that would do any of that by itself isn't used at all.
+- Punctuation may stand against a link, as against any code: "…" → "..." may turn `loja.pt/ação…` into
+  `loja.pt/ação...`.
 - The suggestion is the set of substitutions with fewest parts. The search of one message stops after
   1,024 sets or a megabyte of text, which covers every set of ten substitutions in 1,000 bytes. The
   report doesn't say when it stopped there.
@@ -62,3 +70,25 @@
   as its code: `"\u00a0"`.
 - A line shows the old estimate only if it's wrong. The table counts each message once.
 - A price has at most six places, and costs are never rounded.
+
+### Revising
+- An edit is the one set of substitutions, under the rules for suggestions, with the fewest parts
+  summed over the template's samples. Some samples may get dearer. If no set lowers the sum, there's
+  no edit. `monthly` makes no difference to it, even if it's 0.
+- Ties go to fewer substitutions, and then to the set with the earliest row that the other lacks.
+- Every set is tried if at most ten usable substitutions match in the wording, however long it is. A
+  repeated row counts once. With more, the edit is no worse than any one alone or, where that's
+  allowed, all together, and none that it lists is spare. The output doesn't say which search it was.
+- `monthly` is ASCII digits, up to 1000000000, with no spaces around them. If it's empty or missing,
+  it's the number of the template's samples. `report` ignores it.
+- A month's parts are `monthly` × the sum ÷ the number of samples, to the nearest whole, halves up. A
+  saving is the price times the difference between two such figures.
+- The largest saving comes first, with ties in file order. At a price of 0, all are ties.
+- "No approval" lists the edited wording's characters that force Unicode and aren't by themselves an
+  approved `from`, in the order that they first appear. That includes any that the edit brought in.
+  The line is there if plain letters for all that force Unicode, listed or not, would lower the sum,
+  even if the month's saving is then 0.
+- A new template keeps all that isn't replaced as it was typed, and doubles a brace that's brought in.
+- `--out` changes only the edited cells, which get quotes if they now need them. It's written even if
+  there's no edit, and before anything is printed. Anything of that name, even a folder or a broken
+  link, refuses the run. A failed write exits with 3, and prints only its reason.
