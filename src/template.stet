@@ -3,6 +3,7 @@
 part proofs/parsing
 
 import ./message { Message, Origin, Piece, joined }
+import ./substitution { Substitution, apply }
 import ./words
 
 pub table SyntaxError | message: Str {
@@ -14,8 +15,9 @@ pub table SyntaxError | message: Str {
 
 pub data MissingValue { name: Text }
 
-// The text of each detail is empty until the template is filled.
-pub type Template { pieces: List<Piece> }
+// The text of each detail is empty until the template is filled. `braced` has what was typed
+// between the braces of each placeholder and each marked text, by the index of its piece.
+pub type Template { pieces: List<Piece>, braced: Map<Int, Text> }
 
 const braces = ascii_set("\{}")
 
@@ -72,7 +74,7 @@ pub fn Template.parse(source: Str) -> Template {
 
   claim if read(source) succeeds { succeeds }
 
-  var pieces = List<Piece>(), wording = "", rest = source
+  var pieces = List<Piece>(), braced = Map<Int, Text>(), wording = "", rest = source
   while rest.find_in(braces) is some(at) {
     invariant (read(source) succeeds) == (read(rest) succeeds)
     invariant if read(rest) succeeds {
@@ -96,6 +98,7 @@ pub fn Template.parse(source: Str) -> Template {
 
     add_wording(edit pieces, wording, precedes_braced: true)
     wording.clear()
+    braced[pieces.size] = inside
     pieces.push(piece)
     rest = after
   }
@@ -103,7 +106,7 @@ pub fn Template.parse(source: Str) -> Template {
   proof plain_text_is_literal(rest, rest.size)
   wording.add(rest)
   add_wording(edit pieces, wording, precedes_braced: false)
-  Template { pieces }
+  Template { pieces, braced }
 }
 
 fn parse_braced(inside: Str) -> Piece {
@@ -154,3 +157,22 @@ spec fn is_filled(blank: Piece, values: Map<Text, Text>, filled: Piece) -> Bool 
       filled == blank
     }
 }
+
+// The message that no customer has filled in. Every customer's has the same wording and codes.
+pub fn Template.blank(self) -> Message { Message { pieces: @pieces } }
+
+pub fn Template.reworded(self, substitutions: [Substitution]) -> Template {
+  Template { pieces: apply(substitutions, @blank()).pieces, braced: @braced }
+}
+
+// The template as it's typed in a file.
+pub fn Template.source(self) -> Text {
+  var source = ""
+  for index, piece in @pieces {
+    source.add(if @braced.get(index) is some(inside) { "\{{inside}}" } else { escaped(piece.text) })
+  }
+
+  source
+}
+
+fn escaped(text: Str) -> Text { text.replace(`{`, `{{`).replace(`}`, `}}`) }

@@ -29,8 +29,8 @@ test "a placeholder with no value is refused" {
 }
 
 test "any wording comes through, once its braces are doubled" (before: Text, after: Text) {
-  escaped = [before, after].map(text => text.replace(`{`, `{{`).replace(`}`, `}}`))
-  expect filled(escaped.join(`{name}`)) == "{before}João{after}"
+  doubled = [before, after].map(text => text.replace(`{`, `{{`).replace(`}`, `}}`))
+  expect filled(doubled.join(`{name}`)) == "{before}João{after}"
 }
 
 fn codes(source: Str) -> List<Text> {
@@ -118,4 +118,52 @@ test "marked text is a code where a placeholder would be a detail, and the messa
 
   expect Template.parse(source).pieces == expected
   expect filled(source) == filled(opening + marked + closing)
+}
+
+fn retyped(source: Str, from: Str, to: Str) -> Text {
+  Template.parse(source).reworded([Substitution { from, to }]).source()
+}
+
+test retyped {
+  `Olá { name }, já {=Sá }`, "á", "a" => `Ola { name }, ja {=Sá }`
+  `{{já}} {{Sá}}1 x.pt/já`, "á", "a"  => `{{ja}} {{Sá}}1 x.pt/já`
+  `«{name}» «=x»`, "«", `{`           => `{{{name}» {{=x»`
+  `«{name}» «=x»`, "»", `}`           => `«{name}}} «=x}}`
+  `a {{b}}`, `{`, "("                 => `a (b}}`
+  "Olá cliente", "cliente", `{name}`  => `Olá {{name}}`
+}
+
+table Fragment | typed: Str {
+  letter       | "á"
+  digit        | "2"
+  space        | " "
+  equals       | "="
+  opening      | `{{`
+  closing      | `}}`
+  placeholder  | `{name}`
+  padded       | `{ name }`
+  marked       | `{= á}`
+}
+
+fn source_of(fragments: [Fragment]) -> Text { fragments.map(fragment => fragment.typed).join("") }
+
+test "a template is written back exactly as it was typed" (fragments: List<Fragment>) {
+  expect Template.parse(source_of(fragments)).source() == source_of(fragments)
+}
+
+type Syntax = Char where it is 'á' | ' ' | '=' | '{' | '}'
+
+test "a new template, once filled, is the old message with just its substitutions" (
+  fragments: List<Fragment>,
+  rules: List<(Syntax, List<Syntax>)>,
+  name: Text,
+) {
+  substitutions = rules.map(((from, to)) => {
+    Substitution { from: "{from}", to: to.map(char => "{char}").join("") }
+  })
+
+  customer: Map<Text, Text> = Map.of_pairs([("name", name)])
+  template = Template.parse(source_of(fragments))
+  expect Template.parse(template.reworded(substitutions).source()).fill(customer).text()
+    == apply(substitutions, template.fill(customer)).text()
 }
