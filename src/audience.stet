@@ -6,7 +6,7 @@ import ./message { Message }
 import ./packing { Carrier }
 
 // How many customers there are whose details take each amount of room.
-pub type Audience { carrier: Carrier, customers: Map<Footprint, Int> }
+pub type Audience { pub readonly carrier: Carrier, customers: Map<Footprint, Int> }
 
 pub fn Audience.new(carrier: Carrier) -> Audience { Audience { carrier, customers: Map() } }
 

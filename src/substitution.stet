@@ -38,6 +38,18 @@ pub fn occurs_in(substitution: Substitution, message: Message) -> Bool {
   message.pieces.any(piece => piece.origin is :wording and piece.text.contains(substitution.from))
 }
 
+// Whether it occurs where it could be replaced, and not only inside longer words.
+pub fn matches_in(substitution: Substitution, message: Message) -> Bool {
+  for piece in message.pieces {
+    if piece.origin is not :wording { continue }
+    for at in 0..piece.text.size {
+      if matches_at(substitution.from, piece.text, at) { return true }
+    }
+  }
+
+  false
+}
+
 // Goes from left to right, taking the longest match. A replacement is never replaced in its turn.
 fn reword(substitutions: [Substitution], wording: Str) -> Text {
   if not substitutions.any(substitution => wording.contains(substitution.from)) { return wording }

@@ -155,7 +155,11 @@ fn try_out(
 }
 
 // The shortest replacements come first, so they win if a pattern has several.
-fn helpful(alphabet: Alphabet, target: Encoding, approved: [Substitution]) -> List<Substitution> {
+pub fn helpful(
+  alphabet: Alphabet,
+  target: Encoding,
+  approved: [Substitution],
+) -> List<Substitution> {
   claim approved_only(approved, result)
 
   approved
