@@ -52,20 +52,28 @@ pub fn audit(carrier: Carrier, entry: Entry, samples: [Sample], approvals: [Appr
 
   approved = approved_for(entry, approvals)
   var findings = List<Finding>()
-  for sample in samples.filter(sample => entry.is_in(sample.language)) {
-    message = entry.template.fill(sample.values) catch missing {
-      fail BadInput { line: entry.line, reason: "the samples have no column for \{{missing.name}}" }
-    }
-
-    findings.push(measure(carrier, approved, sample.name, message))
-  }
-
-  // Otherwise the template would seem to cost nothing.
-  if findings.is_empty() {
-    fail BadInput { line: entry.line, reason: "no sample suits the language \"{entry.language}\"" }
+  for sample in samples_for(entry, samples) {
+    findings.push(measure(carrier, approved, sample.name, message_for(entry, sample)))
   }
 
   Audit { template: entry.name, language: entry.language, findings }
+}
+
+pub fn samples_for(entry: Entry, samples: [Sample]) -> List<Sample> {
+  suited = samples.filter(sample => entry.is_in(sample.language))
+
+  // Otherwise the template would seem to cost nothing.
+  if suited.is_empty() {
+    fail BadInput { line: entry.line, reason: "no sample suits the language \"{entry.language}\"" }
+  }
+
+  suited
+}
+
+pub fn message_for(entry: Entry, sample: Sample) -> Message {
+  entry.template.fill(sample.values) catch missing {
+    fail BadInput { line: entry.line, reason: "the samples have no column for \{{missing.name}}" }
+  }
 }
 
 // The samples of one language that suit no template. `line` is that of the first.
@@ -137,7 +145,7 @@ spec fn is_finding(
     and finding.suggestion == suggest(carrier, approved, message)
 }
 
-fn approved_for(entry: Entry, approvals: [Approval]) -> List<Substitution> {
+pub fn approved_for(entry: Entry, approvals: [Approval]) -> List<Substitution> {
   claim every substitution in result { is_approved(approvals, entry.language, substitution) }
   claim every approval in approvals {
     if covers(approval.language, entry.language) { result.has(approval.substitution) }

@@ -6,7 +6,7 @@ import ./template { Template }
 
 // A language is kept in lower case. In a sample or an approval, an empty one stands for every
 // language.
-pub data Entry { line: Size, name: Text, language: Text, template: Template }
+pub data Entry { line: Size, name: Text, language: Text, template: Template, monthly_cell: Text }
 pub data Sample { line: Size, name: Text, language: Text, values: Map<Text, Text> }
 pub data Approval { language: Text, substitution: Substitution }
 
@@ -15,10 +15,28 @@ pub data BadInput { line: Size, reason: Text }
 // Whether a sample or an approval for this language applies to the template.
 pub fn Entry.is_in(self, language: Str) -> Bool { language.is_empty() or language == @language }
 
+const max_monthly = 1_000_000_000
+
+// The messages sent in a month, or none if the file doesn't say. It's read here and not with the
+// rest of the row, because `report` ignores the column.
+pub fn Entry.monthly(self) -> Int? {
+  if @monthly_cell.is_empty() { return none }
+  @monthly_cell.parse_digits_max(10, max_monthly) else fail BadInput {
+    line: @line,
+    reason: "\"monthly\" must be only digits, and at most {max_monthly}",
+  }
+}
+
 pub fn templates(text: Str) -> List<Entry> {
   rows(text, ["template", "language", "text"]).map(row => {
     template = Template.parse(row.cell("text")) catch e { fail row.error(e.message) }
-    Entry { line: row.line, name: row.cell("template"), language: row.language(), template }
+    Entry {
+      line: row.line,
+      name: row.cell("template"),
+      language: row.language(),
+      template,
+      monthly_cell: row.cells.get("monthly") else "",
+    }
   })
 }
 

@@ -62,3 +62,20 @@ test "a substitution's spaces count, and only its replacement may be empty" {
 
   expect approvals("language,from,to\npt,,a") fails BadInput { line: 2, .. }
 }
+
+fn monthly_of(cell: Str) -> Int? {
+  templates("template,language,text,monthly\nhello,pt,Olá,\"{cell}\"")[0].monthly()
+}
+
+test monthly_of {
+  ""                          => none
+  "0"                         => 0
+  "1000000000"                => 1_000_000_000
+  "0000000000000000000000012" => 12
+}
+
+test "a monthly count that isn't plain digits, or is over a billion, is refused" {
+  cell = each("12.000", "12,000", "12 ", " ", "+1", "-0", "1e3", "1_0", "١٢", "1000000001")
+  expect monthly_of(cell) fails BadInput { line: 2, .. }
+  expect monthly_of("9".repeat(30)) fails BadInput { line: 2, .. }
+}

@@ -1,0 +1,34 @@
+import ./helpers { dots, standard_carrier }
+import ./inputs { BadInput }
+
+const samples = "sample,language,name\na,,Maria\nb,pt,Luisa\nc,pt,João\nd,pt,Sá\ne,fr,Zoë"
+
+fn revised(row: Str, approved: Str) -> Revision {
+  entry = inputs.templates("template,language,text,monthly\n{row}")[0]
+  approvals = inputs.approvals("language,from,to\n{approved}")
+  revise(standard_carrier(), entry, inputs.samples(samples), approvals)
+}
+
+test "an edit counts the samples that suit the template by their change in parts" {
+  revision = revised("t,pt,\{name} …{dots(64)},", ",…,...")
+  change = revision.change else panic("the sum is lower")
+  expect change.template.source() == `{name} ...` + dots(64)
+  expect (change.cheaper, change.unchanged, change.dearer) == (2, 1, 1)
+  expect revision.month == Month { sent: 4, before: 6, after: 5 }
+}
+
+test "the month's count scales the parts, and makes no difference to the edit" {
+  for (sent, before, after) in [(0, 0, 0), (1, 2, 1), (1000, 1500, 1250)] {
+    revision = revised("t,pt,\{name} …{dots(64)},{sent}", ",…,...")
+    expect revision.month == Month { sent, before, after } and revision.change is not none
+  }
+}
+
+test "a substitution for another language makes no edit" {
+  revision = revised("t,pt,\{name} …{dots(64)},", "fr,…,...")
+  expect revision.change is none and revision.month == Month { sent: 4, before: 6, after: 6 }
+}
+
+test "a template that the samples can't fill is refused" {
+  expect revised(`t,pt,Olá {nome},`, "") fails BadInput { line: 2, .. }
+}
