@@ -2,6 +2,7 @@
 import json
 import unicode
 import ./alphabet { Encoding }
+import ./substitution { Substitution }
 import ./words { clings }
 
 // Writes text as a JSON string, so that each of its characters can be seen, and a control character
@@ -40,6 +41,10 @@ pub fn character(char: Char) -> Text {
   is_letter = unicode.is_letter(char)
   if is_letter and char <= last_plain_letter { return "{char}" }
   if is_letter or unicode.is_punctuation_or_symbol(char) { "{char} ({code})" } else { code }
+}
+
+pub fn substitutions(changes: [Substitution]) -> Text {
+  changes.map(change => "{quoted(change.from)} → {quoted(change.to)}").join(", ")
 }
 
 pub fn parts(count: Int) -> Text { count.with_noun("part", "parts") }

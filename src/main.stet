@@ -3,13 +3,15 @@ import cli
 import io
 import system
 import ./alphabet { Alphabet }
-import ./audit { LeftOut, audit, left_out }
+import ./audit { audit, left_out }
 import ./display
-import ./inputs { BadInput }
+import ./inputs { Approval, BadInput, Entry, Sample }
 import ./limits { Limit, Limits, Sizes }
 import ./packing { Carrier }
 import ./price { Price }
 import ./report
+import ./revise
+import ./revision
 import ./split
 
 // Counts the paid parts of text messages.
@@ -26,6 +28,7 @@ data Options {
 type Command =
   | split                  // pack the message on standard input, and show its parts
   | report(ReportOptions)  // fill templates with samples, and compare their costs
+  | revise(ReportOptions)  // choose one edit of each template for all samples, and show its saving
 
 data ReportOptions {
   templates: cli.File,  // a CSV file with the columns template, language and text
@@ -63,26 +66,48 @@ fn run_split(carrier: Carrier) -> Text {
   split.describe(carrier, message)
 }
 
+type Files { entries: List<Entry>, samples: List<Sample>, approvals: List<Approval> }
+
+fn Files.load(options: ReportOptions) -> Files {
+  Files {
+    entries: load(options.templates, inputs.templates),
+    samples: load(options.samples, inputs.samples),
+    approvals: if options.approved is some(file) { load(file, inputs.approvals) } else { [] },
+  }
+}
+
 fn run_report(carrier: Carrier, options: ReportOptions) -> Text {
-  entries = load(options.templates, inputs.templates)
-  samples = load(options.samples, inputs.samples)
-  approvals = if options.approved is some(file) { load(file, inputs.approvals) } else { [] }
-  audits = entries.map(entry => audit(carrier, entry, samples, approvals)) catch e {
+  files = Files.load(options)
+  audits = files.entries.map(
+    entry => audit(carrier, entry, files.samples, files.approvals)
+  ) catch e {
     fail refusal(options.templates, e)
   }
 
-  output = report.render(audits, options.price) catch price.CostTooLarge(_) {
-    fail Refusal { message: "--price is too large to add up" }
-  }
-
-  // This comes last, since a run that's refused gets no warning.
-  for language, found in left_out(entries, samples) { warn(options.samples, language, found) }
+  output = report.render(audits, options.price)
+  warn_of_left_out(options.samples, files)
   output
 }
 
-fn warn(file: cli.File, language: Str, found: LeftOut) {
-  reason = "no template in {display.quoted(language)}, samples left out: {found.count}"
-  Log.line("parts: {system.unquoted_line("{file}:{found.line}: {reason}")}")
+fn run_revise(carrier: Carrier, options: ReportOptions) -> Text {
+  files = Files.load(options)
+  revisions = files.entries.map(entry => {
+    revision.revise(carrier, entry, files.samples, files.approvals)
+  }) catch e {
+    fail refusal(options.templates, e)
+  }
+
+  output = revise.render(revisions, options.price)
+  warn_of_left_out(options.samples, files)
+  output
+}
+
+// Call this last, since a run that's refused gets no warning.
+fn warn_of_left_out(file: cli.File, files: Files) {
+  for language, found in left_out(files.entries, files.samples) {
+    reason = "no template in {display.quoted(language)}, samples left out: {found.count}"
+    Log.line("parts: {system.unquoted_line("{file}:{found.line}: {reason}")}")
+  }
 }
 
 fn run(options: Options) -> Text {
@@ -90,6 +115,7 @@ fn run(options: Options) -> Text {
   match options.command {
     :split => run_split(carrier)
     :report(report_options) => run_report(carrier, report_options)
+    :revise(revise_options) => run_revise(carrier, revise_options)
   }
 }
 
@@ -98,6 +124,7 @@ fn main() -> u8 {
   output = run(options) catch e {
     return match e {
       Refusal(refused) => io.report(2, "parts: {system.unquoted_line(refused.message)}")
+      price.CostTooLarge(_) => io.report(2, "parts: --price is too large to add up")
       io.Error(reason) => io.report(2, "parts: {reason}")
     }
   }

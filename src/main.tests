@@ -480,3 +480,140 @@ test "a letter that looks like one of ours is blamed with its code" with scenari
     ])
   })
 }
+
+const revise_command = "revise t.csv s.csv --price 0.045 --approved a.csv"
+
+fn write_inputs(template_rows: [Text], sample_rows: [Text], approved: [Text]) {
+  write_rows("t.csv", "template,language,text,monthly", template_rows)
+  write_rows("s.csv", "sample,language,name", sample_rows)
+  write_rows("a.csv", "language,from,to", approved)
+}
+
+test "revise puts the month's largest saving first, and edits a template that isn't sent"
+    with scenarios {
+  with_tool(() => {
+    write_inputs(
+      [
+        `call,pt,"Olá {name}, por favor ligue para o nosso centro de apoio até sexta.",40`,
+        `paused,pt,"Olá {name}, a loja do Chiado fecha para obras e volta a abrir na segunda-feira.",0`,
+        `shipped,pt,"Olá {name}, a sua encomenda já saiu do nosso centro e chega dentro de dois dias.",3`,
+      ],
+      ["ana,,Ana Maria Silva Pereira Lopes", "joao,pt,João Conceição"],
+      ["pt,á,a", "pt,ã,a", "pt,ç,c", "pt,í,i", "pt,por favor,pf"],
+    )
+
+    expect run_command(revise_command) == printed([
+      "call (pt): sent 40, parts 80 → 40, saves 1.800",
+      `  "á" → "a", "por favor" → "pf"`,
+      `  "Ola {name}, pf ligue para o nosso centro de apoio até sexta."`,
+      "  samples: 2 cheaper, 0 unchanged, 0 dearer",
+      "shipped (pt): sent 3, parts 6 → 5, saves 0.045",
+      `  "á" → "a"`,
+      `  "Ola {name}, a sua encomenda ja saiu do nosso centro e chega dentro de dois dias."`,
+      "  samples: 1 cheaper, 1 unchanged, 0 dearer",
+      "paused (pt): sent 0, parts 0 → 0, saves 0.000",
+      `  "á" → "a"`,
+      `  "Ola {name}, a loja do Chiado fecha para obras e volta a abrir na segunda-feira."`,
+      "  samples: 1 cheaper, 1 unchanged, 0 dearer",
+      "total: sent 43, parts 86 → 45, saves 1.845",
+    ])
+  })
+}
+
+test "an edit may make a sample dearer, and there's none that only breaks even" with scenarios {
+  with_tool(() => {
+    write_rows("t.csv", "template,language,text", [
+      `wait,pt,"{name}, a sua encomenda vai a caminho, falta mesmo muito pouco…"`,
+      `soon,en,"{name}, your order is on its way and will be with you very soon…"`,
+    ])
+    write_rows("s.csv", "sample,language,name", [
+      "ana,pt,Ana Maria Silva",
+      "rui,pt,Rui Manuel Costa",
+      "joao,pt,João Luís Sá",
+      "mary,en,Mary Ann Smith",
+      "zoe,en,Zoë Lawrence",
+    ])
+    write_rows("a.csv", "language,from,to", [",…,..."])
+
+    expect run_command(revise_command) == printed([
+      "wait (pt): sent 3, parts 5 → 4, saves 0.045",
+      `  "…" → "..."`,
+      `  "{name}, a sua encomenda vai a caminho, falta mesmo muito pouco..."`,
+      "  samples: 2 cheaper, 0 unchanged, 1 dearer",
+      "soon (en): sent 2, parts 3 → 3, saves 0.000",
+      "total: sent 5, parts 8 → 7, saves 0.045",
+    ])
+  })
+}
+
+test "revise takes the earlier of two rows that do as well, and has report's limits and warnings"
+    with scenarios {
+  with_tool(() => {
+    write_inputs(
+      [`thanks,pt,"{name}, por favor confirme. Muito obrigado",`],
+      ["ana,,Ana Silva", "bia,ptt,Bia"],
+      [
+        "pt,Muito obrigado,Mto obrigado",
+        "pt,confirme,confirma",
+        "en,por favor,p",
+        "pt,obrigado,obg",
+        "pt,por favor,pf",
+      ],
+    )
+
+    output = printed([
+      "thanks (pt): sent 1, parts 2 → 1, saves 0.045",
+      `  "obrigado" → "obg"`,
+      `  "{name}, por favor confirme. Muito obg"`,
+      "  samples: 1 cheaper, 0 unchanged, 0 dearer",
+      "total: sent 1, parts 2 → 1, saves 0.045",
+    ])
+
+    warning = `parts: s.csv:3: no template in "ptt", samples left out: 1`
+    expect run_command("{revise_command} --basic-single 40 --basic-multi 34")
+      == CommandResult { ..output, stderr: "{warning}\n" }
+  })
+}
+
+test "revise refuses a monthly count that isn't plain digits, and report ignores it"
+    with scenarios {
+  with_tool(() => {
+    write_inputs([`ok,pt,Olá {name},12000`, `bad,pt,Olá {name},12.000`], ["ana,,Ana Silva"], [])
+    expect run_command("revise t.csv s.csv --price 0.045")
+      == refused(`t.csv:3: "monthly" must be only digits, and at most 1000000000`)
+
+    expect run_command("report t.csv s.csv --price 0.045").exit_code == 0
+  })
+}
+
+test "revise refuses what report does, with no warning" with scenarios {
+  with_tool(() => {
+    row = each(`t,pt,Olá {nome},`, `t,en,Hi,`, `t,pt,Olá {name,`, `t,pt,Olá`)
+    write_inputs([row], ["ana,pt,Ana", "rui,ptt,Rui"], [])
+    outcome = run_command(revise_command)
+    expect outcome.exit_code == 2 and outcome == run_command("report t.csv s.csv --price 1")
+
+    write_inputs(["t,pt,á{".".repeat(70)},1000000000"], ["ana,pt,Ana", "rui,ptt,Rui"], [",á,a"])
+    expect run_command("revise t.csv s.csv --price 10000 --approved a.csv")
+      == refused("--price is too large to add up")
+  })
+}
+
+test "equal savings stay in the file's order, and at a price of 0 they're all equal"
+    with scenarios {
+  with_tool(() => {
+    text = "á" + ".".repeat(70)
+    write_inputs(["z,pt,{text},1", "b,pt,{text},2", "a,pt,{text},1"], ["ana,,Ana"], [",á,a"])
+    for (price, order) in [("0.01", "bza"), ("0", "zba")] {
+      lines = run_command("revise t.csv s.csv --price {price} --approved a.csv").stdout.lines()
+      expect lines.filter(line => line.contains("(pt)")).map(line => line[..1]).join("") == order
+    }
+  })
+}
+
+test "with no template, revise has only its total" with scenarios {
+  with_tool(() => {
+    write_inputs([], ["ana,,Ana"], [])
+    expect run_command(revise_command) == printed(["total: sent 0, parts 0 → 0, saves 0.000"])
+  })
+}

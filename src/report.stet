@@ -26,11 +26,8 @@ fn describe(finding: Finding, price: Price) -> Text {
   for cause in finding.causes { output.add("    {cause.describe()}\n") }
   if finding.suggestion is some(suggestion) {
     saved = finding.parts - suggestion.parts
-    changes = suggestion.substitutions.map(substitution => {
-      "{display.quoted(substitution.from)} → {display.quoted(substitution.to)}"
-    })
-
-    output.add("    save {display.parts(saved)} ({cost(price, saved)}) with {changes.join(", ")}\n")
+    changes = display.substitutions(suggestion.substitutions)
+    output.add("    save {display.parts(saved)} ({cost(price, saved)}) with {changes}\n")
     output.add("      {display.quoted(suggestion.message.text())}\n")
   }
 
