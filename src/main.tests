@@ -617,3 +617,44 @@ test "with no template, revise has only its total" with scenarios {
     expect run_command(revise_command) == printed(["total: sent 0, parts 0 → 0, saves 0.000"])
   })
 }
+
+test "revise says what to ask approval for" with scenarios {
+  with_tool(() => {
+    write_inputs(
+      [
+        `survey,pt,"Olá {name}, as suas opiniões contam muito. Responda hoje ao nosso breve inquérito.",500`,
+        `ready,en,"Hello {name}, your order is ready. It’s waiting for you at our shop in the Chiado.",2000`,
+        `pickup,pt,"Olá {name}, a sua encomenda já está disponível para levantamento na loja do Chiado.",9000`,
+        `hello,pt,Olá {name}!,`,
+      ],
+      ["ana,,Ana Silva", "joao,pt,João Conceição", "rui,pt,Rui Costa"],
+      ["pt,á,a", "pt,ã,a", "pt,ç,c", "pt,í,i", ",’,'"],
+    )
+
+    expect run_command(revise_command) == printed([
+      "pickup (pt): sent 9,000, parts 18,000 → 12,000, saves 270.000",
+      `  "á" → "a", "í" → "i"`,
+      `  "Ola {name}, a sua encomenda ja esta disponivel para levantamento na loja do Chiado."`,
+      "  samples: 2 cheaper, 1 unchanged, 0 dearer",
+      "ready (en): sent 2,000, parts 4,000 → 2,000, saves 90.000",
+      `  "’" → "'"`,
+      `  "Hello {name}, your order is ready. It's waiting for you at our shop in the Chiado."`,
+      "  samples: 1 cheaper, 0 unchanged, 0 dearer",
+      "survey (pt): sent 500, parts 1,000 → 1,000, saves 0.000",
+      "  no approval for õ, plain letters would save 14.985 more",
+      "hello (pt): sent 3, parts 3 → 3, saves 0.000",
+      "total: sent 11,503, parts 23,003 → 15,003, saves 360.000",
+    ])
+  })
+}
+
+test "what to ask approval for comes after the edit, and is shown as blame is" with scenarios {
+  with_tool(() => {
+    write_inputs(["t,pt,por favor’ já\u{a0}{".".repeat(125)},10"], ["ana,,Ana"], [",por favor,pf"])
+    expect run_command(revise_command).stdout.lines()[3..] == [
+      "  samples: 1 cheaper, 0 unchanged, 0 dearer",
+      "  no approval for ’ (U+2019) á U+00A0, plain letters would save 0.450 more",
+      "total: sent 10, parts 30 → 20, saves 0.450",
+    ]
+  })
+}

@@ -9,6 +9,11 @@ pub fn render(revisions: [Revision], price: Price) -> Text {
     output.add("{display.label(revision.template)} ({display.label(revision.language)}): ")
     output.add("{heading(revision.month, price)}\n")
     if revision.change is some(change) { output.add(describe(change)) }
+    if revision.unapproved is some(unapproved) {
+      characters = unapproved.characters.map(display.character).join(" ")
+      saving = cost(price, revision.month.after - unapproved.parts)
+      output.add("  no approval for {characters}, plain letters would save {saving} more\n")
+    }
   }
 
   output + "total: {heading(add_up(revisions), price)}\n"

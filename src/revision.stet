@@ -1,16 +1,21 @@
 // Revises one template for all of its samples, and works out what that saves in a month.
+import ./alphabet { Alphabet }
 import ./audience { Audience }
 import ./audit { approved_for, message_for, samples_for }
+import ./causes { with_plain_letters }
 import ./choice { best_set }
 import ./inputs { Approval, Entry, Sample }
+import ./message { Message, Piece }
 import ./packing { Carrier }
 import ./substitution { Substitution }
 import ./template { Template }
 
-// `template` is the new one. The samples are counted by their change in parts.
+// `template` is the new one, and `sum` is the parts that its samples take. They're then counted by
+// their change in parts.
 pub data Edit {
   substitutions: List<Substitution>,
   template: Template,
+  sum: Int,
   cheaper: Int,
   unchanged: Int,
   dearer: Int,
@@ -19,7 +24,17 @@ pub data Edit {
 // The messages of a month, and their parts before and after any edit.
 pub data Month { sent: Int, before: Int, after: Int }
 
-pub data Revision { template: Text, language: Text, month: Month, change: Edit? }
+// The characters to ask approval for. `parts` are the month's, with plain letters for all of the
+// wording's characters that force Unicode.
+pub data Unapproved { characters: List<Char>, parts: Int }
+
+pub data Revision {
+  template: Text,
+  language: Text,
+  month: Month,
+  change: Edit?,
+  unapproved: Unapproved?,
+}
 
 pub fn revise(
   carrier: Carrier,
@@ -32,26 +47,29 @@ pub fn revise(
   var audience = Audience.new(carrier)
   for sample in suited { audience.add(message_for(entry, sample)) }
 
-  substitutions = best_set(audience, approved_for(entry, approvals), entry.template.blank())
-  template = entry.template.reworded(substitutions)
-
-  // The search only proposes. What's reported comes from packing each sample's message.
+  approved = approved_for(entry, approvals)
   before = parts_of(carrier, entry.template, suited)
-  after = parts_of(carrier, template, suited)
-  change = if after.sum() < before.sum() {
-    Edit.of(substitutions, template, before, after)
-  } else {
-    none
-  }
+  proposed = best_set(audience, approved, entry.template.blank())
+  change = measure(carrier, entry.template, proposed, suited, before)
+  sum = change?.sum else before.sum()
 
   sent = monthly else suited.size
   month = Month {
     sent,
-    before: parts_in_month(sent, before),
-    after: parts_in_month(sent, if change is none { before } else { after }),
+    before: parts_in_month(sent, before.sum(), suited.size),
+    after: parts_in_month(sent, sum, suited.size),
   }
 
-  Revision { template: entry.name, language: entry.language, month, change }
+  wording = (change?.template else entry.template).blank()
+  characters = without_approval(carrier.alphabet, approved, wording)
+  plain_sum = audience.total_parts(with_plain_wording(carrier.alphabet, wording))
+  unapproved = if plain_sum < sum and not characters.is_empty() {
+    Unapproved { characters, parts: parts_in_month(sent, plain_sum, suited.size) }
+  } else {
+    none
+  }
+
+  Revision { template: entry.name, language: entry.language, month, change, unapproved }
 }
 
 fn parts_of(carrier: Carrier, template: Template, samples: [Sample]) -> List<Int> {
@@ -61,12 +79,19 @@ fn parts_of(carrier: Carrier, template: Template, samples: [Sample]) -> List<Int
   })
 }
 
-fn Edit.of(
+// The search only proposes. This packs each sample's message, and returns none unless the sum is
+// lower.
+fn measure(
+  carrier: Carrier,
+  original: Template,
   take substitutions: List<Substitution>,
-  take template: Template,
+  samples: [Sample],
   before: [Int],
-  after: [Int],
-) -> Edit {
+) -> Edit? {
+  template = original.reworded(substitutions)
+  after = parts_of(carrier, template, samples)
+  if after.sum() >= before.sum() { return none }
+
   var cheaper = 0, unchanged = 0, dearer = 0
   for index, parts in after {
     if parts < before[index] {
@@ -78,20 +103,41 @@ fn Edit.of(
     }
   }
 
-  Edit { substitutions, template, cheaper, unchanged, dearer }
+  Edit { substitutions, template, sum: after.sum(), cheaper, unchanged, dearer }
 }
 
-// `parts` has those of each sample.
-fn parts_in_month(sent: Int, parts: [Int]) -> Int {
-  sent.mul_div(parts.sum(), parts.size, :half_up)
+// The wording's characters that force Unicode and aren't a pattern by themselves, each once.
+fn without_approval(alphabet: Alphabet, approved: [Substitution], message: Message) -> List<Char> {
+  var outside = Set<Char>()
+  for piece in message.pieces {
+    if piece.origin is :wording {
+      outside.extend(piece.text.chars.filter(char => alphabet.class(char) is :outside))
+    }
+  }
+
+  patterns: Set<Text> = Set.of(approved.map(substitution => substitution.from))
+  outside.keys().filter(char => not patterns.has("{char}"))
+}
+
+fn with_plain_wording(alphabet: Alphabet, message: Message) -> Message {
+  pieces = message.pieces.map(piece => {
+    if piece.origin is not :wording { return piece }
+    Piece { origin: :wording, text: with_plain_letters(alphabet, piece.text, [:outside]) }
+  })
+
+  Message { pieces }
+}
+
+fn parts_in_month(sent: Int, sum: Int, samples: Int) -> Int {
+  sent.mul_div(sum, samples, :half_up)
     else panic("there's a sample, and no message has billions of parts")
 }
 
 test parts_in_month {
-  500, [1, 2, 1]                 => 667
-  500, [1, 2, 2]                 => 833
-  3, [1, 2]                      => 5
-  1, [2, 3]                      => 3
-  0, [2]                         => 0
-  1_000_000_000, [10_000_000, 1] => 5_000_000_500_000_000
+  500, 4, 3                            => 667
+  500, 5, 3                            => 833
+  3, 3, 2                              => 5
+  1, 5, 2                              => 3
+  0, 2, 1                              => 0
+  1_000_000_000, 20_000_000_001, 2_000 => 10_000_000_000_500_000
 }

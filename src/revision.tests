@@ -32,3 +32,30 @@ test "a substitution for another language makes no edit" {
 test "a template that the samples can't fill is refused" {
   expect revised(`t,pt,Olá {nome},`, "") fails BadInput { line: 2, .. }
 }
+
+// Two of the four samples have names that need Unicode.
+fn asked_for(text: Str, approved: Str) -> Text {
+  unapproved = revised("t,pt,\{name} {text},", approved).unapproved else return "nothing"
+  "{unapproved.characters.map(char => "{char}").join("")}: {unapproved.parts}"
+}
+
+test "each character that forces Unicode and has no approval is asked for once, in order" {
+  expect asked_for("õ á € é ã õ " + dots(70), "") == "õáã: 6"
+  expect asked_for("õ á ã não " + dots(70), "pt,á,a\nfr,õ,o\n,não,nao") == "õã: 6"
+}
+
+test "nothing is asked for if plain letters wouldn't lower the sum, or all have an approval" {
+  expect asked_for("õ", "") == "nothing"
+  expect asked_for(`õ {=ã} ` + dots(70), "") == "nothing"
+  expect asked_for("õ " + dots(70), ",õ,ô") == "nothing"
+}
+
+test "what's asked for is in the wording after the edit" {
+  long = "ã".repeat(70)
+  expect asked_for("{long} õ " + dots(70), ",{long},ê") == "êõ: 6"
+}
+
+test "a separate accent needs no plain letter, and a two-unit character stays" {
+  expect asked_for("a\u{301}" + dots(153), "") == "\u{301}: 8"
+  expect asked_for("á€" + dots(152), "") == "á: 10"
+}
