@@ -1,4 +1,4 @@
-// Reads the CSV files of templates, samples and approved substitutions.
+// Reads the CSV files of templates, samples and approved substitutions, and rewrites the first.
 import csv
 import unicode
 import ./substitution { Pattern, Substitution }
@@ -6,7 +6,15 @@ import ./template { Template }
 
 // A language is kept in lower case. In a sample or an approval, an empty one stands for every
 // language.
-pub data Entry { line: Size, name: Text, language: Text, template: Template, monthly_cell: Text }
+pub data Entry {
+  line: Size,
+  row: Size,
+  name: Text,
+  language: Text,
+  template: Template,
+  monthly_cell: Text,
+}
+
 pub data Sample { line: Size, name: Text, language: Text, values: Map<Text, Text> }
 pub data Approval { language: Text, substitution: Substitution }
 
@@ -27,17 +35,35 @@ pub fn Entry.monthly(self) -> Int? {
   }
 }
 
+const template_columns: [Str] = ["template", "language", "text"]
+
 pub fn templates(text: Str) -> List<Entry> {
-  rows(text, ["template", "language", "text"]).map(row => {
+  rows(text, template_columns).map(row => {
     template = Template.parse(row.cell("text")) catch e { fail row.error(e.message) }
     Entry {
       line: row.line,
+      row: row.number,
       name: row.cell("template"),
       language: row.language(),
       template,
       monthly_cell: row.cells.get("monthly") else "",
     }
   })
+}
+
+// Puts new texts in a file that `templates` has read, each by its entry's `row`. The rest of the
+// file is kept byte for byte.
+pub fn with_texts(file: Str, texts: Map<Size, Text>) -> Text {
+  separator = find_separator(file, template_columns)
+  {
+    column = csv.named_reader(file, separator).names.find_where(name => name.trim() == "text")
+      else panic("the column is required")
+
+    changes = texts.map((row, text) => csv.Change.set(row, column, text))
+    csv.with_changes(file, csv.Writer.for_programs(separator), changes)
+  } catch _ {
+    panic("the file has been read already")
+  }
 }
 
 pub fn samples(text: Str) -> List<Sample> {
@@ -53,7 +79,8 @@ pub fn approvals(text: Str) -> List<Approval> {
   })
 }
 
-type Row { line: Size, cells: Map<Text, Text> }
+// `number` is the row's in a spreadsheet, where a cell's line breaks don't count.
+type Row { line: Size, number: Size, cells: Map<Text, Text> }
 
 fn Row.cell(self, column: Str) -> Str { @cells.get(column) else panic("the column is required") }
 
@@ -96,7 +123,7 @@ fn read_rows(text: Str, required: [Str]) -> List<Row> {
     if reader.row.all(cell => cell.is_empty()) { continue }
     var cells = Map<Text, Text>()
     for index, name in reader.names { cells[name] = reader.row[index] }
-    found.push(Row { line: reader.line, cells })
+    found.push(Row { line: reader.line, number: reader.row_number, cells })
   }
 
   found

@@ -79,3 +79,36 @@ test "a monthly count that isn't plain digits, or is over a billion, is refused"
   expect monthly_of(cell) fails BadInput { line: 2, .. }
   expect monthly_of("9".repeat(30)) fails BadInput { line: 2, .. }
 }
+
+test "new texts go in their own cells, and every other byte of the file stays" {
+  start = "\u{feff}\r\n\"note\"; text ;template;language\r\n\"a\nb\";"
+  file = "{start}Olá;one;PT\r\n\r\n;;;\n007;\"Sá\";two;\n=1;já;three;pt"
+  rows_of = templates(file).map(entry => entry.row)
+  expect with_texts(file, Map()) == file
+  expect with_texts(file, Map.of_pairs([
+    (rows_of[0], "=Ola"),
+    (rows_of[1], "Sa"),
+    (rows_of[2], "j;\""),
+  ])) == "{start}=Ola;one;PT\r\n\r\n;;;\n007;\"Sa\";two;\n=1;\"j;\"\"\";three;pt"
+}
+
+type CellChar = Char where it is 'a' | ' ' | ',' | ';' | '\t' | '|' | '"' | '\n' | '\r' | '\u{feff}'
+
+fn cell_of(chars: [CellChar]) -> Text { chars.map(char => "{char}").join("") }
+
+test "a file with new texts reads back as the old one with just those texts" (
+  drawn: List<(List<CellChar>, List<CellChar>?)>,
+) {
+  var writer = csv.Writer.for_programs(each(',', ';', '\t', '|'))
+  writer.write_row(["text", "template", "language"])
+  for (text, _) in drawn { writer.write_row([cell_of(text), "t{cell_of(text)}", "pt"]) }
+  file = each("", "\u{feff}\n") + writer.take_text()
+
+  var texts = Map<Size, Text>()
+  for index, entry in templates(file) {
+    if drawn[index].1 is some(text) { texts[entry.row] = cell_of(text) }
+  }
+
+  expect templates(with_texts(file, texts)).map(entry => (entry.name, entry.template.source()))
+    == drawn.map(((was, now)) => ("t{cell_of(was)}", cell_of(now else was)))
+}
