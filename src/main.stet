@@ -1,4 +1,4 @@
-// Reads the command line and the files that it names, and prints the result.
+// Reads the command line and the files that it names, and prints and saves the result.
 import cli
 import io
 import system
@@ -11,7 +11,7 @@ import ./packing { Carrier }
 import ./price { Price }
 import ./report
 import ./revise
-import ./revision
+import ./revision { Revision }
 import ./split
 
 // Counts the paid parts of text messages.
@@ -26,9 +26,9 @@ data Options {
     unicode_multi <= unicode_single, "--unicode-multi is above --unicode-single"
 
 type Command =
-  | split                  // pack the message on standard input, and show its parts
-  | report(ReportOptions)  // fill templates with samples, and compare their costs
-  | revise(ReportOptions)  // choose one edit of each template for all samples, and show its saving
+  | split                                 // pack the message on standard input, and show its parts
+  | report(ReportOptions)                 // fill templates with samples, and compare their costs
+  | revise(ReportOptions, ReviseOptions)  // choose one edit of each template, for all samples
 
 data ReportOptions {
   templates: cli.File,  // a CSV file with the columns template, language and text
@@ -37,11 +37,17 @@ data ReportOptions {
   approved: cli.File?,  // a CSV file of substitutions, with the columns language, from and to
 }
 
+data ReviseOptions {
+  out: cli.File?,  // a new file to write the revised templates to
+}
+
 Options is cli.Cli { command as "COMMAND" }
 
 ReportOptions is cli.Cli {
   templates as "TEMPLATES", samples as "SAMPLES", approved as "--approved FILE"
 }
+
+ReviseOptions is cli.Cli { out as "--out FILE" }
 
 fn Options.limits(self) -> Limits {
   Limits {
@@ -51,6 +57,7 @@ fn Options.limits(self) -> Limits {
 }
 
 type Refusal { message: Text }
+type FailedWrite { error: io.Error }
 
 fn refusal(file: cli.File, error: BadInput) -> Refusal {
   Refusal { message: "{file}:{error.line}: {error.reason}" }
@@ -66,14 +73,20 @@ fn run_split(carrier: Carrier) -> Text {
   split.describe(carrier, message)
 }
 
-type Files { entries: List<Entry>, samples: List<Sample>, approvals: List<Approval> }
+// `templates_text` is the file that the entries were read from.
+type Files {
+  templates_text: Text,
+  entries: List<Entry>,
+  samples: List<Sample>,
+  approvals: List<Approval>,
+}
 
 fn Files.load(options: ReportOptions) -> Files {
-  Files {
-    entries: load(options.templates, inputs.templates),
-    samples: load(options.samples, inputs.samples),
-    approvals: if options.approved is some(file) { load(file, inputs.approvals) } else { [] },
-  }
+  templates_text = io.read_text(options.templates.path())
+  entries = inputs.templates(templates_text) catch e { fail refusal(options.templates, e) }
+  samples = load(options.samples, inputs.samples)
+  approvals = if options.approved is some(file) { load(file, inputs.approvals) } else { [] }
+  Files { templates_text, entries, samples, approvals }
 }
 
 fn run_report(carrier: Carrier, options: ReportOptions) -> Text {
@@ -89,7 +102,7 @@ fn run_report(carrier: Carrier, options: ReportOptions) -> Text {
   output
 }
 
-fn run_revise(carrier: Carrier, options: ReportOptions) -> Text {
+fn run_revise(carrier: Carrier, options: ReportOptions, out: Path?) -> Text {
   files = Files.load(options)
   revisions = files.entries.map(entry => {
     revision.revise(carrier, entry, files.samples, files.approvals)
@@ -98,8 +111,29 @@ fn run_revise(carrier: Carrier, options: ReportOptions) -> Text {
   }
 
   output = revise.render(revisions, options.price)
+  if out is some(path) { write_new(path, files.revised_text(revisions)) }
   warn_of_left_out(options.samples, files)
   output
+}
+
+fn Files.revised_text(self, revisions: [Revision]) -> Text {
+  var texts = Map<Size, Text>()
+  for index, entry in @entries {
+    if revisions[index].change is some(change) { texts[entry.row] = change.template.source() }
+  }
+
+  inputs.with_texts(@templates_text, texts)
+}
+
+fn write_new(path: Path, text: Str) {
+  {
+    // This looks first, so that a name that's taken is refused even where nothing can be written.
+    if io.exists(path) { fail io.error(path, :exists) }
+    io.save_new(path, text)
+  } catch e {
+    if e.reason is :exists { fail e }
+    fail FailedWrite { error: e }
+  }
 }
 
 // Call this last, since a run that's refused gets no warning.
@@ -115,7 +149,8 @@ fn run(options: Options) -> Text {
   match options.command {
     :split => run_split(carrier)
     :report(report_options) => run_report(carrier, report_options)
-    :revise(revise_options) => run_revise(carrier, revise_options)
+    :revise(report_options, revise_options) =>
+      run_revise(carrier, report_options, revise_options.out?.path())
   }
 }
 
@@ -125,6 +160,7 @@ fn main() -> u8 {
     return match e {
       Refusal(refused) => io.report(2, "parts: {system.unquoted_line(refused.message)}")
       price.CostTooLarge(_) => io.report(2, "parts: --price is too large to add up")
+      FailedWrite(failed) => io.report(3, "parts: the templates weren't written: {failed.error}")
       io.Error(reason) => io.report(2, "parts: {reason}")
     }
   }

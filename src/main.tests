@@ -1,5 +1,5 @@
 // These tests run the real main, and the real C module, on a simulated machine.
-import server/scenarios { CommandResult, run_command, write_file }
+import server/scenarios { CommandResult, main_host, read_file, run_command, write_file }
 
 const templates = """
   template,language,text
@@ -656,5 +656,105 @@ test "what to ask approval for comes after the edit, and is shown as blame is" w
       "  no approval for ’ (U+2019) á U+00A0, plain letters would save 0.450 more",
       "total: sent 10, parts 30 → 20, saves 0.450",
     ]
+  })
+}
+
+const coupon_templates = """
+  template;language;text;monthly
+  coupon;pt;"Olá \{ name }; use já o cupão \{=SOL 25} em loja.pt/sol \{\{só hoje}} e poupe «dez por cento».";100
+  return;pt;Olá \{name}, para devolver a sua encomenda visite loja.pt/devolução, ou passe na loja.;100
+  """
+
+const new_coupon =
+  `Ola { name }; use ja o cupao {=SOL 25} em loja.pt/sol {{so hoje}} e poupe {{dez por cento}}.`
+
+fn write_coupon_inputs() {
+  write_inputs(
+    [],
+    ["ana,,Ana Silva"],
+    ["pt,á,a", "pt,ã,a", "pt,ç,c", "pt,í,i", "pt,ó,o", `pt,«,{`, `pt,»,}`],
+  )
+  write_file("t.csv", coupon_templates)
+}
+
+test "--out writes templates that report can use, and never replaces them" with scenarios {
+  with_tool(() => {
+    write_coupon_inputs()
+    expect run_command("{revise_command} --out new.csv") == printed([
+      "coupon (pt): sent 100, parts 200 → 100, saves 4.500",
+      `  "á" → "a", "ã" → "a", "ó" → "o", "«" → "{", "»" → "}"`,
+      "  \"{new_coupon}\"",
+      "  samples: 1 cheaper, 0 unchanged, 0 dearer",
+      "return (pt): sent 100, parts 200 → 200, saves 0.000",
+      "total: sent 200, parts 400 → 300, saves 4.500",
+    ])
+
+    expect run_command("revise t.csv s.csv --price 0.045 --out new.csv")
+      == refused(`"new.csv": it already exists`)
+
+    old_lines = coupon_templates.lines()
+    expect read_file("new.csv") == "{old_lines[0]}\ncoupon;pt;\"{new_coupon}\";100\n{old_lines[2]}"
+    expect run_command("report new.csv s.csv --price 0.045") == printed([
+      "coupon (pt)",
+      "  ana: 1 part, 90 basic units, 0.045",
+      "",
+      "return (pt)",
+      "  ana: 2 parts, 88 Unicode units, 0.090",
+      "    1 part with plain letters for á in the wording; ç ã in a code in the template",
+      "",
+      "template  language  messages  parts  old estimate   cost  if substituted",
+      "coupon    pt               1      1         0.045  0.045           0.045",
+      "return    pt               1      2         0.090  0.090           0.090",
+      "total                      2      3         0.135  0.135           0.135",
+    ])
+  })
+}
+
+test "--out copies templates that have no edit, and isn't an option of report" with scenarios {
+  with_tool(() => {
+    expect run_command("revise t.csv s.csv --price 1 --out new.csv").exit_code == 0
+    expect read_file("new.csv") == templates
+    expect_usage_error("report t.csv s.csv --price 1 --out other.csv", "--out")
+  })
+}
+
+test "a run that's refused writes nothing" with scenarios {
+  with_tool(() => {
+    write_coupon_inputs()
+    write_rows("s.csv", "sample,language,name", ["ana,,Ana Silva", "rui,ptt,Rui"])
+    expect run_command("{revise_command} --out t.csv") == refused(`"t.csv": it already exists`)
+    expect read_file("t.csv") == coupon_templates
+
+    expect run_command("revise t.csv s.csv --price 9000000000000 --approved a.csv --out new.csv")
+      == refused("--price is too large to add up")
+
+    write_file("t.csv", coupon_templates + "\nlast;pt;Oi;12.000")
+    expect run_command("{revise_command} --out new.csv").exit_code == 2
+    expect read_file("new.csv") is none
+  })
+}
+
+test "a failed write exits with 3 and leaves no file, but a name that's taken is still refused"
+    with scenarios {
+  with_tool(() => {
+    write_coupon_inputs()
+    main_host().edit_disk(disk => { disk.free_bytes = each(0, 100) })
+    expect run_command("{revise_command} --out new.csv") == CommandResult {
+      exit_code: 3,
+      stderr: "parts: the templates weren't written: \"new.csv\": the disk is full\n",
+    }
+
+    expect run_command("{revise_command} --out no/new.csv").exit_code == 3
+    expect run_command("{revise_command} --out s.csv").exit_code == 2
+    main_host().edit_disk(disk => {
+      expect disk.files.keys().sorted() == ["a.csv", "s.csv", "t.csv"]
+    })
+  })
+}
+
+test "a kill, a power cut or a failing disk leaves the whole file or none" with scenarios {
+  with_tool(() => {
+    write_coupon_inputs()
+    scenarios.check_all_or_nothing("{revise_command} --out new.csv")
   })
 }
