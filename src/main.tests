@@ -758,3 +758,65 @@ test "a kill, a power cut or a failing disk leaves the whole file or none" with 
     scenarios.check_all_or_nothing("{revise_command} --out new.csv")
   })
 }
+
+table Fragment | typed: Str {
+  word         | "já"
+  space        | " "
+  comma        | ","
+  line_break   | "\r\n"
+  emoji        | "😀"
+  brace        | `{{`
+  name         | `{ name }`
+  marked       | `{=Sá}`
+  link         | " x.pt/já "
+}
+
+type Sign = Char where it is 'á' | 'j' | ' ' | ',' | '"' | '{' | '}' | '=' | '😀'
+type Signs = List<Sign> where it.size <= 2
+type Texts = List<List<Fragment>> where 1 <= it.size <= 3
+type SignRules = List<(Sign, Signs)> where it.size <= 5
+
+fn quoted_cell(text: Str) -> Text { "\"{text.replace(`"`, `""`)}\"" }
+
+fn spelled(signs: [Sign]) -> Text { signs.map(sign => "{sign}").join("") }
+
+const tiny_limits = "--basic-single 9 --basic-multi 7 --unicode-single 4 --unicode-multi 3"
+
+// The numbers of messages and of parts in the report's last line.
+fn reported_totals(file: Str) -> (Text, Text) {
+  lines = run_command("report {file} s.csv --price 1 {tiny_limits}").stdout.lines()
+  cells = lines[lines.size - 1].words().list()
+  (cells[1], cells[2])
+}
+
+test "report gives the sums that revise counted, for the old file and for the written one" (
+  texts: Texts,
+  rules: SignRules,
+  name: Signs,
+) with scenarios {
+  with_tool(() => {
+    write_inputs(
+      texts.map(text => "t,pt,{quoted_cell(text.map(fragment => fragment.typed).join(""))},"),
+      ["ana,,Ana", "other,,{quoted_cell(spelled(name))}"],
+      rules.map(((from, to)) => ",{quoted_cell("{from}")},{quoted_cell(spelled(to))}") + [",á,a"],
+    )
+
+    output = run_command("{revise_command} --out new.csv {tiny_limits}").stdout.lines()
+    (sent, before) = reported_totals("t.csv")
+    (still_sent, after) = reported_totals("new.csv")
+    expect still_sent == sent
+    expect output[output.size - 1].replace(",", "")
+      .starts_with("total: sent {sent} parts {before} → {after} ")
+    expect (after != before) == output.any(line => line.starts_with("  samples: "))
+  })
+}
+
+test "an edit never leaves a row blank, since report would skip it" with scenarios {
+  with_tool(() => {
+    emoji = "😀".repeat(40)
+    write_inputs([",,{emoji},", "t,,{emoji},"], ["ana,,Ana"], [",😀,"])
+    expect run_command("{revise_command} --out new.csv").stdout
+      .contains("total: sent 2, parts 4 → 3,")
+    expect read_file("new.csv") == "template,language,text,monthly\n,,{emoji},\nt,,,"
+  })
+}

@@ -50,7 +50,7 @@ pub fn revise(
   approved = approved_for(entry, approvals)
   before = parts_of(carrier, entry.template, suited)
   proposed = best_set(audience, approved, entry.template.blank())
-  change = measure(carrier, entry.template, proposed, suited, before)
+  change = measure(carrier, entry, proposed, suited, before)
   sum = change?.sum else before.sum()
 
   sent = monthly else suited.size
@@ -83,14 +83,17 @@ fn parts_of(carrier: Carrier, template: Template, samples: [Sample]) -> List<Int
 // lower.
 fn measure(
   carrier: Carrier,
-  original: Template,
+  entry: Entry,
   take substitutions: List<Substitution>,
   samples: [Sample],
   before: [Int],
 ) -> Edit? {
-  template = original.reworded(substitutions)
+  template = entry.template.reworded(substitutions)
   after = parts_of(carrier, template, samples)
   if after.sum() >= before.sum() { return none }
+
+  // A blank row is skipped, so the written file would lose this template.
+  if entry.name.is_empty() and template.source().is_empty() { return none }
 
   var cheaper = 0, unchanged = 0, dearer = 0
   for index, parts in after {
