@@ -2,7 +2,7 @@
 
 Counts the paid parts of text messages. It fills templates with sample values, compares their costs,
 names the characters and customer details behind each extra part, and suggests approved
-substitutions that would save one.
+substitutions that would save one. It also revises each template once, for all customers.
 
 The older C module in legacy/ still classifies the characters. Its estimate by division is only
 shown for comparison, and the parts are counted by packing them.
@@ -44,7 +44,7 @@ applies to every language.
 
 | File | Columns |
 |-|-|
-| templates | `template`, `language`, `text`. Write a placeholder as `{name}`, marked text as `{=text}`, and a brace as `{{` or `}}` |
+| templates | `template`, `language`, `text`, and for `revise` an optional `monthly`. Write a placeholder as `{name}`, marked text as `{=text}`, and a brace as `{{` or `}}` |
 | samples | `sample`, `language`, and one for each placeholder |
 | `--approved` (optional) | `language`, `from`, `to`. `from` is a character, a word or a phrase |
 
@@ -52,6 +52,29 @@ Samples whose language has no template are left out, with one warning for each l
 error. It gives the line of the first of them, and doesn't change the exit status.
 
     parts: samples.csv:3: no template in "ptt", samples left out: 2
+
+`revise` has the same files, options, refusals and warnings. For each template it chooses the one set
+of substitutions that takes the fewest parts over all its samples, even if some of them get dearer.
+
+    tmp/main revise example/templates.csv example/samples.csv --price 0.045 --approved example/approved.csv --out new.csv
+
+That prints [example/revise.txt](example/revise.txt), with the month's largest saving first:
+
+    pickup (pt): sent 9,000, parts 18,000 → 13,500, saves 202.500
+      "á" → "a", "í" → "i"
+      "Ola {name}, a sua encomenda {reference} ja esta disponivel para levantamento na loja do Chiado."
+      samples: 1 cheaper, 1 unchanged, 0 dearer
+    …
+    total: sent 11,400, parts 22,600 → 15,900, saves 301.500
+
+- `monthly` is the messages sent in a month, in digits only, up to 1000000000. Without it, each sample
+  counts as one message.
+- A line such as `no approval for õ, plain letters would save 14.985 more` names the characters to
+  ask approval for.
+- `--out` writes the templates with their edits, and keeps the rest of the file as it was. It refuses
+  a file that exists, and never leaves part of one.
+- If over ten approved substitutions occur in a template, the search may miss the best set. It does
+  no worse than any one alone or, where that's allowed, all together.
 
 `split` shows the parts of the message on standard input, each with its units. A final newline counts.
 
@@ -61,7 +84,8 @@ error. It gives the line of the first of them, and doesn't change the exit statu
     2 [4] "€de"
     3 [1] "f"
 
-Both commands take the size limits, in units. Bad input exits with 2, and lost output with 3.
+All commands take the size limits, in units. Bad input exits with 2, and lost output or a
+failed write with 3.
 
 | | A message of one part | Each part of a longer one |
 |-|-|-|

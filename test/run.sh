@@ -14,3 +14,26 @@ example=$(dirname "$0")/../example
 "$PROGRAM" report "$example/templates.csv" "$example/samples.csv" \
   --price 0.045 --approved "$example/approved.csv" > out
 diff "$example/report.txt" out
+
+revise() {
+  "$PROGRAM" revise "$example/templates.csv" "$example/samples.csv" \
+    --price 0.045 --approved "$example/approved.csv" --out "$1"
+}
+
+revise new.csv > out
+diff "$example/revise.txt" out
+grep -qF 'pickup,pt,"Ola {name}, a sua encomenda {reference} ja esta disponivel' new.csv
+
+expect_exit() {
+  status=0
+  revise "$2" > out 2> error || status=$?
+  test "$status" = "$1"
+  test ! -s out
+  grep -qF "$2" error
+}
+
+mkdir folder
+ln -s nowhere broken
+for taken in new.csv folder broken; do expect_exit 2 "$taken"; done
+expect_exit 3 missing/new.csv
+test ! -e nowhere
