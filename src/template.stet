@@ -1,9 +1,10 @@
 // Templates such as "Olá {name}, use {=VERÃO}", where {=…} marks text as a code, and {{ and }}
 // stand for single braces.
-part proofs/parsing
+part proofs/parsing, proofs/rewriting
 
 import ./message { Message, Origin, Piece, joined }
-import ./substitution { Substitution, apply }
+import ./reading { keeps_surroundings }
+import ./substitution { Substitution, apply, keeps_details }
 import ./words
 
 pub table SyntaxError | message: Str {
@@ -18,6 +19,7 @@ pub data MissingValue { name: Text }
 // The text of each detail is empty until the template is filled. `braced` has what was typed
 // between the braces of each placeholder and each marked text, by the index of its piece.
 pub type Template { pieces: List<Piece>, braced: Map<Int, Text> }
+  claim is_spelled(@pieces, @braced)
 
 const braces = ascii_set("\{}")
 
@@ -65,6 +67,21 @@ spec fn agrees(parsed: [Token], written: [Token]) -> Bool {
   }
 }
 
+// What was typed in braces reads as its piece, and every other piece is plain text.
+spec fn is_spelled(pieces: [Piece], braced: Map<Int, Text>) -> Bool {
+  every i, piece in pieces {
+    if braced.get(i) is some(inside) {
+      piece.origin is not :wording and reads_as(['{'] + inside.bytes + ['}'], tokens_of(piece))
+    } else {
+      piece.origin is :wording | :code
+    }
+  }
+}
+
+spec fn reads_as(source: [u8], expected: [Token]) -> Bool {
+  read(source) returns found and found == expected
+}
+
 pub fn Template.parse(source: Str) -> Template {
   // **Each placeholder is a detail and all marked text is a code, each in its place, and all the
   // other text is kept.**
@@ -80,6 +97,8 @@ pub fn Template.parse(source: Str) -> Template {
     invariant if read(rest) succeeds {
       agrees(tokens(pieces) + literal(wording) + read(rest), read(source))
     }
+
+    invariant is_spelled(pieces, braced) and every index, _ in braced { index < pieces.size }
 
     proof plain_text_is_literal(rest, at)
     wording.add(rest[..at])
@@ -121,6 +140,9 @@ fn parse_braced(inside: Str) -> Piece {
 
 fn add_wording(edit pieces: List<Piece>, wording: Str, precedes_braced: Bool) {
   claim agrees(tokens(pieces), tokens(old pieces) + literal(wording))
+  claim pieces.size >= (old pieces).size and every i, piece in pieces {
+    if i < (old pieces).size { piece == (old pieces)[i] } else { piece.origin is :wording | :code }
+  }
 
   found = words.find_codes(wording, follows_braced: not pieces.is_empty(), precedes_braced)
   proof typed_pieces_are_literal(found)
@@ -167,12 +189,68 @@ pub fn Template.reworded(self, substitutions: [Substitution]) -> Template {
 
 // The template as it's typed in a file.
 pub fn Template.source(self) -> Text {
+  claim read(result) succeeds and agrees(tokens(@pieces), read(result))
+
   var source = ""
   for index, piece in @pieces {
-    source.add(if @braced.get(index) is some(inside) { "\{{inside}}" } else { escaped(piece.text) })
+    invariant read(source) succeeds and agrees(tokens(@pieces[..index]), read(source))
+
+    typed = if @braced.get(index) is some(inside) { "\{{inside}}" } else { escaped(piece.text) }
+    proof joined_sources_read_in_turn(source, typed)
+    source.add(typed)
   }
 
   source
 }
 
-fn escaped(text: Str) -> Text { text.replace(`{`, `{{`).replace(`}`, `}}`) }
+fn escaped(text: Str) -> Text {
+  claim reads_as(result, literal(text))
+
+  proof doubled_braces_are_literal(text)
+  text.replace(`{`, `{{`).replace(`}`, `}}`)
+}
+
+// **A template that's written out and read again gives any customer the same message.**
+pub proof fn source_is_faithful(template: Template, values: Map<Text, Text>) {
+  claim if template.source() returns written { not (Template.parse(written) fails _) }
+  claim if template.source() returns written
+      and Template.parse(written) returns reread
+      and template.fill(values) returns message {
+    not (reread.fill(values) fails _)
+      and if reread.fill(values) returns new_message {
+        joined(new_message.pieces) == joined(message.pieces)
+      }
+  }
+
+  if template.source() returns written
+      and Template.parse(written) returns reread
+      and template.fill(values) returns message
+      and read(written) returns found {
+    fillable_by_its_tokens(template.pieces, values)
+    fillable_by_its_tokens(reread.pieces, values)
+    agreeing_tokens_send_the_same(tokens(template.pieces), found, values)
+    agreeing_tokens_send_the_same(tokens(reread.pieces), found, values)
+    filling_sends_the_tokens(template.pieces, values, message.pieces)
+    if reread.fill(values) returns new_message {
+      filling_sends_the_tokens(reread.pieces, values, new_message.pieces)
+    }
+  }
+}
+
+// **A new template, filled for any customer, is the old message with just the substitutions.** If
+// they keep the blank message's names and codes apart, they do so for every customer.
+pub proof fn rewording_is_faithful(
+  template: Template,
+  substitutions: [Substitution],
+  values: Map<Text, Text>,
+) {
+  claim if template.reworded(substitutions) returns new_template
+      and template.fill(values) returns message
+      and new_template.fill(values) returns new_message
+      and apply(substitutions, message) returns expected {
+    new_message == expected
+      and keeps_details(message, new_message)
+      and keeps_surroundings(message, new_message)
+        == keeps_surroundings(template.blank(), new_template.blank())
+  }
+}
