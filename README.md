@@ -94,7 +94,7 @@ failed write with 3.
 
 ## What's proved
 The proofs are about calls that return. They start from the C module's answer and the rows that were
-read from the files, and stop before anything is formatted or printed.
+read from the files, and stop before the output is formatted or printed.
 
 **Parts**
 - Each character has the class that the C module gave it. A message is Unicode exactly when one of
@@ -128,6 +128,19 @@ read from the files, and stop before anything is formatted or printed.
 - If there's a template, each sample either suits one or is counted among those that are left out in
   its language, and never both. The warnings' lines, order and printing are only tested.
 
+**Revising**
+- A new template can always be read again. Filled for any customer, it's the old message with just
+  the listed substitutions, so it takes the parts that were counted. Putting it in the CSV file is
+  only tested.
+- An edit uses only substitutions that are approved for the template's language. What's proved of a
+  suggestion's values, codes and their surroundings holds for an edit too, for every customer.
+- An edit lowers the sum of its samples' packed parts. This is checked for each edit at run time, and
+  what's proved is that none gets past that check. Finding the best edit, or any, is only tested.
+- A month's parts are the messages sent times the samples' average, with halves rounded up, and are
+  never higher after an edit.
+- The only way that the program writes a file is by the library's call that creates a new one, whole
+  or not at all. A run that's refused has made no such call that succeeded.
+
 ## What's only tested
 - The C module, whose classification is compared with the GSM 03.38 table for every character, and
   its old estimate.
@@ -144,4 +157,11 @@ read from the files, and stop before anything is formatted or printed.
   limits, and among many substitutions that make no difference. It can miss a saving if over ten
   substitutions occur in a message, or it has over 1,000 bytes, since it may then give up without
   saying so.
+- That an edit has the fewest parts, and how ties are broken. The choice is compared with packing
+  every message under every set, and the search's quick count with real packing. With over ten
+  substitutions, it's compared with each alone and all together.
+- That a new template keeps its placeholders and marks as they were typed, that `--out` keeps the
+  rest of the file, and that `report` on that file gives the same sum. The write is tried with a full
+  or failing disk, a kill and a power cut.
+- For `revise`, reading `monthly`, the order, the total, the samples' counts and the "no approval" line.
 - The causes, the costs in money, and all that's printed. The table is compared with a plain count.

@@ -112,7 +112,7 @@ pub fn left_out(entries: [Entry], samples: [Sample]) -> Map<Text, LeftOut> {
   by_language
 }
 
-spec fn covers(language: Str, template_language: Str) -> Bool {
+pub spec fn covers(language: Str, template_language: Str) -> Bool {
   language == "" or language == template_language
 }
 
@@ -124,7 +124,7 @@ spec fn uses_only_approved(approvals: [Approval], language: Str, finding: Findin
   }
 }
 
-spec fn is_approved(approvals: [Approval], language: Str, substitution: Substitution) -> Bool {
+pub spec fn is_approved(approvals: [Approval], language: Str, substitution: Substitution) -> Bool {
   any approval in approvals {
     approval.substitution == substitution and covers(approval.language, language)
   }

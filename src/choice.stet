@@ -2,7 +2,7 @@
 import ./alphabet { Encoding }
 import ./audience { Audience }
 import ./message { Message }
-import ./reading { reads_the_same }
+import ./reading { keeps_surroundings, reads_the_same }
 import ./substitution { Substitution, apply, matches_in }
 import ./suggestion { helpful }
 
@@ -16,8 +16,11 @@ pub fn best_set(
   approved: [Substitution],
   blank: Message,
 ) -> List<Substitution> {
+  claim every substitution in result { approved.has(substitution) }
+  claim if apply(result, blank) returns reworded { keeps_surroundings(blank, reworded) }
+
   search = Search { audience, blank, usable: usable(approved, blank) }
-  unedited = Trial { parts: audience.total_parts(blank), rows: [] }
+  unedited = search.try_out([]) else panic("changing nothing harms nothing")
   best = if search.usable.size <= max_tried_in_full {
     search.try_every_set(unedited)
   } else {
@@ -29,6 +32,8 @@ pub fn best_set(
 
 // Leaves out repeats, those that match nowhere, and those that would harm a name or a code.
 fn usable(approved: [Substitution], blank: Message) -> List<Substitution> {
+  claim every substitution in result { approved.has(substitution) }
+
   var found = List<Substitution>()
   for substitution in approved {
     if matches_in(substitution, blank) and reads_the_same(blank, apply([substitution], blank)) {
@@ -50,6 +55,10 @@ fn Trial.beats(self, other: Trial) -> Bool {
 
 fn Search.substitutions(self, rows: [Int]) -> List<Substitution> { rows.map(row => @usable[row]) }
 
+spec fn Search.allows(self, trial: Trial) -> Bool {
+  keeps_surroundings(@blank, apply(@substitutions(trial.rows), @blank))
+}
+
 fn Search.rows_where(self, is_taken: fn(Int) -> Bool) -> List<Int> {
   var rows = List<Int>()
   for row in 0..@usable.size {
@@ -61,12 +70,17 @@ fn Search.rows_where(self, is_taken: fn(Int) -> Bool) -> List<Int> {
 
 // Returns none if the substitutions would change how a name or a code reads.
 fn Search.try_out(self, take rows: List<Int>) -> Trial? {
+  claim if result is some(trial) { @allows(trial) }
+
   reworded = apply(@substitutions(rows), @blank)
   if not reads_the_same(@blank, reworded) { return none }
   Trial { parts: @audience.total_parts(reworded), rows }
 }
 
 fn Search.try_every_set(self, take unedited: Trial) -> Trial {
+  proved require @allows(unedited)
+  claim @allows(result)
+
   var best = unedited
   for bits in 1..1 << @usable.size {
     trial = @try_out(@rows_where(row => (bits >> row) & 1 == 1)) else continue
@@ -78,6 +92,9 @@ fn Search.try_every_set(self, take unedited: Trial) -> Trial {
 
 // Improves on the best one alone, on all together, and on a plan for each encoding.
 fn Search.try_likely_sets(self, take unedited: Trial) -> Trial {
+  proved require @allows(unedited)
+  claim @allows(result)
+
   var best = unedited
   for row in 0..@usable.size {
     if @try_out([row]) is some(alone) and alone.beats(best) { best = alone }
@@ -103,6 +120,9 @@ fn Search.plan(self, target: Encoding) -> List<Int> {
 // Adds or drops one substitution at a time, for as long as that gives a better set. The last rows
 // are the first to go.
 fn Search.improved(self, take start: Trial) -> Trial {
+  proved require @allows(start)
+  claim @allows(result)
+
   var best = start
   loop {
     var has_changed = false

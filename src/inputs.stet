@@ -27,7 +27,7 @@ const max_monthly = 1_000_000_000
 
 // The messages sent in a month, or none if the file doesn't say. It's read here and not with the
 // rest of the row, because `report` ignores the column.
-pub fn Entry.monthly(self) -> Int? {
+pub fn Entry.monthly(self) -> Size? {
   if @monthly_cell.is_empty() { return none }
   @monthly_cell.parse_digits_max(10, max_monthly) else fail BadInput {
     line: @line,

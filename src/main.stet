@@ -155,6 +155,10 @@ fn run(options: Options) -> Text {
 }
 
 fn main() -> u8 {
+  // **No file is ever replaced, and a run that's refused writes none.**
+  claim never uses files except [files.read, io.save_new]
+  claim if result == 2 { io.save_new never returned _ }
+
   options = cli.read<Options>("parts") catch e { return cli.report(e) }
   output = run(options) catch e {
     return match e {

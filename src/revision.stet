@@ -1,12 +1,13 @@
 // Revises one template for all of its samples, and works out what that saves in a month.
 import ./alphabet { Alphabet }
 import ./audience { Audience }
-import ./audit { approved_for, message_for, samples_for }
+import ./audit { approved_for, covers, is_approved, message_for, samples_for }
 import ./causes { with_plain_letters }
 import ./choice { best_set }
 import ./inputs { Approval, Entry, Sample }
 import ./message { Message, Piece }
 import ./packing { Carrier }
+import ./reading { keeps_surroundings }
 import ./substitution { Substitution }
 import ./template { Template }
 
@@ -42,6 +43,44 @@ pub fn revise(
   samples: [Sample],
   approvals: [Approval],
 ) -> Revision {
+  spec suited_samples = samples.filter(sample => covers(sample.language, entry.language))
+  spec old_sum = parts_of(carrier, entry.template, suited_samples).sum()
+
+  // **An edit uses only approved substitutions, and joins nothing to a name or a code.**
+  claim if succeeds and result.change is some(change) {
+    (every used in change.substitutions { is_approved(approvals, entry.language, used) })
+      and identical(change.template, entry.template.reworded(change.substitutions))
+      and keeps_surroundings(entry.template.blank(), change.template.blank())
+  }
+
+  // **An edit always lowers the sum.**
+  claim if succeeds and result.change is some(change) {
+    change.sum == parts_of(carrier, change.template, suited_samples).sum()
+      and change.sum < old_sum
+      and change.cheaper + change.unchanged + change.dearer == suited_samples.size
+  }
+
+  // **A month's parts are the sum, scaled to the messages sent.**
+  claim if succeeds {
+    result.month.sent == (entry.monthly() else suited_samples.size)
+      and is_rounded(result.month.before, result.month.sent * old_sum, suited_samples.size)
+      and is_rounded(
+        result.month.after,
+        result.month.sent * (result.change?.sum else old_sum),
+        suited_samples.size,
+      )
+  }
+
+  // Rounding never makes an edit look like a loss.
+  claim if succeeds { result.month.after <= result.month.before }
+
+  // There's no other reason to refuse a template.
+  claim if fails {
+    entry.monthly() fails _
+      or suited_samples.is_empty()
+      or any sample in suited_samples { entry.template.fill(sample.values) fails _ }
+  }
+
   monthly = entry.monthly()
   suited = samples_for(entry, samples)
   var audience = Audience.new(carrier)
@@ -72,10 +111,21 @@ pub fn revise(
   Revision { template: entry.name, language: entry.language, month, change, unapproved }
 }
 
-fn parts_of(carrier: Carrier, template: Template, samples: [Sample]) -> List<Int> {
+// To the nearest whole, with halves going up.
+spec fn is_rounded(whole: Int, numerator: Int, denominator: Int) -> Bool {
+  (2 * whole - 1) * denominator <= 2 * numerator < (2 * whole + 1) * denominator
+}
+
+fn parts_of(carrier: Carrier, template: Template, samples: [Sample]) -> List<Size> {
+  claim result.size == samples.size and every i, sample in samples {
+    if template.fill(sample.values) returns message {
+      result[i] == carrier.count_parts(message.text())
+    }
+  }
+
   samples.map(sample => {
     message = template.fill(sample.values) catch _ { panic("each sample has filled it already") }
-    Int(carrier.count_parts(message.text()))
+    carrier.count_parts(message.text())
   })
 }
 
@@ -86,7 +136,7 @@ fn measure(
   entry: Entry,
   take substitutions: List<Substitution>,
   samples: [Sample],
-  before: [Int],
+  before: [Size],
 ) -> Edit? {
   template = entry.template.reworded(substitutions)
   after = parts_of(carrier, template, samples)
@@ -97,6 +147,8 @@ fn measure(
 
   var cheaper = 0, unchanged = 0, dearer = 0
   for index, parts in after {
+    invariant cheaper + unchanged + dearer == index
+
     if parts < before[index] {
       cheaper += 1
     } else if parts == before[index] {
@@ -132,6 +184,8 @@ fn with_plain_wording(alphabet: Alphabet, message: Message) -> Message {
 }
 
 fn parts_in_month(sent: Int, sum: Int, samples: Int) -> Int {
+  claim if sent >= 0 and sum >= 0 and samples > 0 { is_rounded(result, sent * sum, samples) }
+
   sent.mul_div(sum, samples, :half_up)
     else panic("there's a sample, and no message has billions of parts")
 }
