@@ -226,6 +226,8 @@ pub proof fn source_is_faithful(template: Template, values: Map<Text, Text>) {
       and Template.parse(written) returns reread
       and template.fill(values) returns message
       and read(written) returns found {
+    // Both templates agree with what's written, so they need the same values and send the same
+    // text.
     fillable_by_its_tokens(template.pieces, values)
     fillable_by_its_tokens(reread.pieces, values)
     agreeing_tokens_send_the_same(tokens(template.pieces), found, values)

@@ -14,14 +14,8 @@ proof fn replacing_goes_byte_by_byte(first: u8, rest: [u8], brace: u8) {
 
   text = [first] + rest
   prove text[1..] == rest
-  if first == brace {
-    prove text.find_bytes([brace]) == 0
-  } else if rest.find_bytes([brace]) is some(at) {
+  if first != brace and rest.find_bytes([brace]) is some(at) {
     prove text.find_bytes([brace]) == at + 1
-    prove text[at + 2..] == rest[at + 1..]
-    prove text[..at + 1] == [first] + rest[..at]
-  } else {
-    prove text.find_bytes([brace]) is none
   }
 }
 
@@ -31,7 +25,6 @@ proof fn doubled_braces_are_literal(text: [u8]) {
 
   if text.first() is some(first) {
     rest = text[1..].replace(['{'], ['{', '{'])
-    prove text == [first] + text[1..]
     doubled_braces_are_literal(text[1..])
     replacing_goes_byte_by_byte(first, text[1..], '{')
     replacing_goes_byte_by_byte(first, rest, '}')
@@ -72,8 +65,6 @@ proof fn fillable_by_its_tokens(pieces: [Piece], values: Map<Text, Text>) {
     others = pieces[..pieces.size - 1]
     fillable_by_its_tokens(others, values)
     prove tokens(pieces) == tokens(others) + tokens_of(last)
-    prove has_values(tokens(pieces), values)
-      == (has_values(tokens(others), values) and has_values(tokens_of(last), values))
   }
 }
 
@@ -81,8 +72,6 @@ proof fn agreeing_tokens_send_the_same(parsed: [Token], written: [Token], values
   require agrees(parsed, written)
   claim sent(parsed, values) == sent(written, values)
   claim has_values(parsed, values) == has_values(written, values)
-
-  flat_map_same(parsed, token => sent_for(token, values), written, token => sent_for(token, values))
 }
 
 proof fn a_piece_is_sent(blank: Piece, values: Map<Text, Text>, filled: Piece) {
