@@ -75,8 +75,8 @@
 - An edit is the one set of substitutions, under the rules for suggestions, with the fewest parts
   summed over the template's samples. Some samples may get dearer. If no set lowers the sum, there's
   no edit. `monthly` makes no difference to it, even if it's 0.
-- A template with no name gets no edit if the best one would leave it no text, since a blank row is
-  skipped and rule 9 would break.
+- A template gets no edit if the best one would leave its whole row blank, since such a row is skipped
+  and rule 9 would break.
 - Ties go to fewer substitutions, and then to the set with the earliest row that the other lacks.
 - Every set is tried if at most ten usable substitutions match in the wording, however long it is. A
   repeated row counts once. With more, the edit is no worse than any one alone or, where that's

@@ -13,6 +13,7 @@ pub data Entry {
   language: Text,
   template: Template,
   monthly_cell: Text,
+  has_only_text: Bool,  // whether the row's other cells are all empty
 }
 
 pub data Sample { line: Size, name: Text, language: Text, values: Map<Text, Text> }
@@ -47,6 +48,7 @@ pub fn templates(text: Str) -> List<Entry> {
       language: row.language(),
       template,
       monthly_cell: row.cells.get("monthly") else "",
+      has_only_text: row.cells.all((column, cell) => column == "text" or cell.is_empty()),
     }
   })
 }

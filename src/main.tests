@@ -814,9 +814,9 @@ test "report gives the sums that revise counted, for the old file and for the wr
 test "an edit never leaves a row blank, since report would skip it" with scenarios {
   with_tool(() => {
     emoji = "😀".repeat(40)
-    write_inputs([",,{emoji},", "t,,{emoji},"], ["ana,,Ana"], [",😀,"])
+    write_inputs([",,{emoji},", ",pt,{emoji},"], ["ana,,Ana"], [",😀,"])
     expect run_command("{revise_command} --out new.csv").stdout
       .contains("total: sent 2, parts 4 → 3,")
-    expect read_file("new.csv") == "template,language,text,monthly\n,,{emoji},\nt,,,"
+    expect read_file("new.csv") == "template,language,text,monthly\n,,{emoji},\n,pt,,"
   })
 }

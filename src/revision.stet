@@ -143,7 +143,7 @@ fn measure(
   if after.sum() >= before.sum() { return none }
 
   // A blank row is skipped, so the written file would lose this template.
-  if entry.name.is_empty() and template.source().is_empty() { return none }
+  if entry.has_only_text and template.source().is_empty() { return none }
 
   var cheaper = 0, unchanged = 0, dearer = 0
   for index, parts in after {
