@@ -1,9 +1,11 @@
 # Notes
 
 ## Open questions
-- **Should a saving of a thousand or more have commas?** The ticket for `revise` shows them only in
-  counts. Money is written as `report` writes it, so a line can read "parts 90,000 → 60,000, saves
-  1350.000".
+- **Is a whole word worth an extra paid part?** The ticket "Cut between words" can clash with rule 3,
+  which it doesn't name. With `--basic-single 12 --basic-multi 10`, `Your ref LX-20417 ok` fits in two
+  parts, but takes three if it's cut between words. We keep rule 3, so such a message is cut wherever
+  a part is full, here inside `LX-20417`. Paying for the part would mean changing rule 3, and either
+  `report` and `revise` would have to count it too, or they'd show less than is paid.
 
 ## Rules that must always hold
 1. Joining the parts gives back the exact message.
@@ -28,8 +30,14 @@
 - A limit is at least 2, and a longer message's limit can't be above that of a single part.
 - Text is never trimmed or normalized. An accent that's typed apart from its letter is outside the
   basic alphabet, and a substitution for "ã" doesn't match it. `split` counts a byte order mark too.
-- A letter and a separate accent, or an emoji that's made of several characters, may be cut between
-  those characters. The phone joins them again.
+- `split` cuts between words, unless that takes more parts than the message needs (rule 3). Then the
+  whole message is cut wherever a part is full. So its count is always that of `report` and `revise`.
+- For `split`, only the plain space, the line feed and the carriage return end a word, so a tab doesn't.
+  Each goes in by itself, so a cut may fall between a carriage return and its line feed.
+- A word is too long for a part of its own if its units are over the limit for a longer message's
+  parts. It starts where it stands, and is cut wherever a part is full.
+- Where a word is cut, a letter and a separate accent, or an emoji that's made of several characters,
+  may be cut between those characters. The phone joins them again.
 - Languages are compared whole, so "pt" doesn't cover "pt-BR". Case, spaces at the ends and whether
   an accent is typed apart make no difference.
 - A template is refused if no sample suits it, or if a placeholder has no column. An empty cell is
@@ -69,7 +77,8 @@
 - Quoted text is a JSON string. A character that can't be seen, such as a no-break space, is written
   as its code: `"\u00a0"`.
 - A line shows the old estimate only if it's wrong. The table counts each message once.
-- A price has at most six places, and costs are never rounded.
+- A price has at most six places, and costs are never rounded. Money has no commas, as in `1350.000`,
+  since a comma would read as the decimal point.
 
 ### Revising
 - An edit is the one set of substitutions, under the rules for suggestions, with the fewest parts
