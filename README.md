@@ -84,6 +84,23 @@ That prints [example/revise.txt](example/revise.txt), with the month's largest s
     2 [4] "€de"
     3 [1] "f"
 
+A message that fits in a single part stays whole. A longer one is cut between words:
+
+    $ printf 'Pay now 25€ today please' | tmp/main split --basic-single 13 --basic-multi 11
+    3 parts, 25 basic units (old estimate: 3 parts)
+    1 [8] "Pay now "
+    2 [11] "25€ today "
+    3 [6] "please"
+
+- A word is a run of characters other than the plain space, the line feed and the carriage return.
+  So punctuation belongs to its word, and a no-break space holds `25 €` together.
+- Parts are filled in turn. A word that doesn't fit in what's left of a part begins the next one.
+- Spaces and line breaks go in one at a time, so a part may end with one, or begin with one.
+- A word that's too long for a part of its own starts where it stands, and is cut wherever a part is
+  full.
+- **Whole words never cost an extra part.** If they would, the whole message is cut wherever a part is
+  full, even inside a word. So `split` always shows as many parts as `report` and `revise` count.
+
 All commands take the size limits, in units. Bad input exits with 2, and lost output or a
 failed write with 3.
 

@@ -61,6 +61,16 @@ pub fn Carrier.count_parts(self, message: Str) -> Size {
   @pack(message).parts.size
 }
 
+// Cuts between words, unless that would cost an extra part.
+pub fn Carrier.pack_by_words(self, message: Str) -> Packed {
+  packed = @pack(message)
+  if packed.parts.size == 1 { return packed }
+
+  limit = @sizes(packed.encoding).multi
+  parts = fill_by_words(@alphabet, packed.encoding, message.char_list(), limit)
+  if parts.size > packed.parts.size { packed } else { Packed { encoding: packed.encoding, parts } }
+}
+
 pub fn Carrier.pack_as(self, encoding: Encoding, message: Str) -> List<Text> {
   claim result.join("") == message
 
@@ -127,3 +137,47 @@ fn fill_parts(alphabet: Alphabet, encoding: Encoding, message: Str, limit: Limit
   parts.push(part)
   parts
 }
+
+fn fill_by_words(
+  alphabet: Alphabet,
+  encoding: Encoding,
+  chars: [Char],
+  limit: Limit,
+) -> List<Text> {
+  var parts = List<Text>(), part = "", room: Int = limit
+  for at, char in chars {
+    if room_needed(alphabet, encoding, chars, at, limit) > room {
+      parts.push(replace(edit part, ""))
+      room = limit
+    }
+
+    part.push_char(char)
+    room -= alphabet.width(encoding, char)
+  }
+
+  parts.push(part)
+  parts
+}
+
+// A word's first character needs room for the whole word, if a part can hold that. Any other
+// character only needs room for itself.
+fn room_needed(
+  alphabet: Alphabet,
+  encoding: Encoding,
+  chars: [Char],
+  at: Size,
+  limit: Limit,
+) -> Int {
+  require at < chars.size
+
+  width = alphabet.width(encoding, chars[at])
+  starts_word = not is_gap(chars[at]) and (at == 0 or is_gap(chars[at - 1]))
+  if not starts_word { return width }
+
+  rest = chars[at..]
+  word = rest[..rest.find_where(is_gap) else rest.size]
+  word_units = word.sum(char => alphabet.width(encoding, char))
+  if word_units <= limit { word_units } else { width }
+}
+
+fn is_gap(char: Char) -> Bool { char is ' ' | '\n' | '\r' }

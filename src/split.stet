@@ -4,7 +4,7 @@ import ./legacy { Legacy }
 import ./packing { Carrier }
 
 pub fn describe(carrier: Carrier, message: Str) -> Text {
-  packed = carrier.pack(message)
+  packed = carrier.pack_by_words(message)
   units = carrier.alphabet.units(packed.encoding, message)
   estimate = Legacy.estimate_parts(message.char_list(), carrier.limits)
 
