@@ -87,3 +87,122 @@ test "no way of cutting a message needs fewer parts" (
   expect estimate <= expected
   if not kinds.has(:euro) and not kinds.has(:emoji) { expect estimate == expected }
 }
+
+// Cuts by words under these limits, whichever the encoding is.
+fn word_cuts(message: Str, single: Limit, multi: Limit) -> List<Text> {
+  sizes = Sizes { single, multi }
+  carrier = Carrier { alphabet: Alphabet.load(), limits: Limits { basic: sizes, unicode: sizes } }
+  carrier.pack_by_words(message).parts
+}
+
+test word_cuts {
+  "", 5, 5               => [""]
+  "       ", 5, 5        => ["     ", "  "]
+  "ab\rcde", 5, 5        => ["ab\r", "cde"]
+  "abcd\r\nef", 5, 5     => ["abcd\r", "\nef"]
+  "a b\tcd", 5, 5        => ["a ", "b\tcd"]
+  "a b\u{2028}cd", 5, 5  => ["a ", "b\u{2028}cd"]
+  "a bcd.", 5, 5         => ["a ", "bcd."]
+  "a b€€", 5, 5          => ["a ", "b€€"]
+  "a €€€", 5, 5          => ["a €", "€€"]
+  "a 😀😀😀", 5, 5       => ["a 😀", "😀😀"]
+  "a bcdefg", 7, 5       => ["a bcd", "efg"]
+  "a bcde fgh ijk", 5, 5 => ["a bcd", "e fgh", " ijk"]
+}
+
+// A character of a message, as the ticket on words describes it.
+type Sign { text: Text, units: Int, is_gap: Bool = false }
+
+// The stretches that are never cut: each word that a part can hold, and each other character.
+fn unbroken(signs: [Sign], limit: Int) -> List<Sign> {
+  var stretches = List<Sign>()
+  for run in signs.chunks_by(sign => sign.is_gap) {
+    total = run.sum(sign => sign.units)
+    if run[0].is_gap or total > limit {
+      stretches.extend(run)
+    } else {
+      stretches.push(Sign { text: run.map(sign => sign.text).join(""), units: total })
+    }
+  }
+
+  stretches
+}
+
+fn in_turn(stretches: [Sign], limit: Int) -> List<Text> {
+  var parts: List<Text> = [""], used = 0
+  for stretch in stretches {
+    if used + stretch.units > limit {
+      parts.push("")
+      used = 0
+    }
+
+    parts[parts.size - 1].add(stretch.text)
+    used += stretch.units
+  }
+
+  parts
+}
+
+// Words are kept whole if any cutting at all does that in the fewest parts.
+fn expect_cuts_of_model(alphabet: Alphabet, signs: [Sign], sizes: Sizes) {
+  message = signs.map(sign => sign.text).join("")
+  stretches = unbroken(signs, sizes.multi)
+  fewest = fewest_parts(signs.map(sign => sign.units), sizes)
+  expected: List<Text> = if fewest == 1 {
+    [message]
+  } else if fewest_parts(stretches.map(stretch => stretch.units), sizes) == fewest {
+    in_turn(stretches, sizes.multi)
+  } else {
+    in_turn(signs, sizes.multi)
+  }
+
+  carrier = Carrier { alphabet, limits: Limits { basic: sizes, unicode: sizes } }
+  parts = carrier.pack_by_words(message).parts
+  expect parts == expected
+  expect parts.size == fewest
+}
+
+test "every short message is cut as the model cuts it" {
+  alphabet = Alphabet.load()
+  choices = [
+    Sign { text: "a", units: 1 },
+    Sign { text: "€", units: 2 },
+    Sign { text: " ", units: 1, is_gap: true },
+  ]
+
+  for length in 0..=7 {
+    for number in 0..3.pow(length) {
+      signs = List.filled_by(length, at => choices[number / 3.pow(at) % 3])
+      for multi in 2..=5 {
+        expect_cuts_of_model(alphabet, signs, Sizes { single: multi + 1, multi })
+      }
+    }
+  }
+}
+
+table Gap         | text: Str {
+  space           | " "
+  line_feed       | "\n"
+  carriage_return | "\r"
+}
+
+type ShortWord = List<Kind> where it.size <= 10
+
+test "words of any characters are cut as the model cuts them" (
+  words: List<(ShortWord, Gap)>,
+  is_basic: Bool,
+  sizes: SmallSizes,
+) {
+  is_unicode = not is_basic and words.any(((word, _)) => word.has(:tilde) or word.has(:emoji))
+  var signs = List<Sign>()
+  for (word, gap) in words {
+    for kind in word {
+      units = if is_unicode { kind.unicode_units } else { kind.basic_units }
+      if units > 0 { signs.push(Sign { text: kind.text, units }) }
+    }
+
+    signs.push(Sign { text: gap.text, units: 1, is_gap: true })
+  }
+
+  expect_cuts_of_model(Alphabet.load(), signs, Sizes { single: sizes.single, multi: sizes.multi })
+}

@@ -19,9 +19,14 @@ def write(name, lines):
         file.write("\n".join(lines))
 
 
+def split(message, *limits):
+    return [json.loads(line.split(" ", 2)[2]) for line in run("split", *limits, stdin=message)[1:]]
+
+
+# Every part is full, since these messages have either one word, or too many to keep whole for free.
 def check_split(letters, limit, units):
     message = "".join(random.Random(1).choices(letters, k=1_000_000))
-    parts = [json.loads(line.split(" ", 2)[2]) for line in run("split", stdin=message)[1:]]
+    parts = split(message)
     assert "".join(parts) == message
     assert all(units(part) <= limit for part in parts)
     assert all(units(part + following[0]) > limit for part, following in zip(parts, parts[1:]))
@@ -29,6 +34,15 @@ def check_split(letters, limit, units):
 
 check_split('aé €"\r\n', 153, lambda text: len(text) + text.count("€"))
 check_split("aã€😀\0\u202e\ufeff\U0010ff80", 67, lambda text: len(text.encode("utf-16-le")) // 2)
+
+# A million characters, with room to spare for the one word that would be cut.
+assert split("abcdefgh " * 111_111 + "abcd LX-20417") == (
+    ["abcdefgh " * 17] * 6535 + ["abcdefgh " * 16 + "abcd ", "LX-20417"]
+)
+
+# A word of a million characters, which just fits in a part.
+huge = ["--basic-single", "1000000", "--basic-multi", "1000000"]
+assert split("a " + "b" * 1_000_000, *huge) == ["a ", "b" * 1_000_000]
 
 # 100 templates by 200 samples. Every message takes 2 parts, and half of them can be brought to 1.
 text = "Olá {name} a sua encomenda já está disponível para levantamento na estação do Rossio"
