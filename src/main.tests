@@ -697,6 +697,14 @@ test "equal savings stay in the file's order, and at a price of 0 they're all eq
   })
 }
 
+test "counts have commas, and money has none" with scenarios {
+  with_tool(() => {
+    write_inputs(["big,pt,á{".".repeat(70)},30000"], ["ana,,Ana"], [",á,a"])
+    expect run_command(revise_command).stdout.lines().last()
+      == "total: sent 30,000, parts 60,000 → 30,000, saves 1350.000"
+  })
+}
+
 test "with no template, revise has only its total" with scenarios {
   with_tool(() => {
     write_inputs([], ["ana,,Ana"], [])
