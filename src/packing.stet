@@ -63,11 +63,20 @@ pub fn Carrier.count_parts(self, message: Str) -> Size {
 
 // Cuts between words, unless that would cost an extra part.
 pub fn Carrier.pack_by_words(self, message: Str) -> Packed {
+  // **Joining the parts gives back the exact message,** and each holds only whole characters.
+  claim result.parts.join("") == message
+  claim result.encoding == @alphabet.encoding(message)
+
+  // **No part is over its size limit, and whole words never cost an extra part.**
+  claim is_within(@alphabet, result.encoding, result.parts, @sizes(result.encoding))
+  claim result.parts.size == @count_parts(message)
+
   packed = @pack(message)
   if packed.parts.size == 1 { return packed }
 
   limit = @sizes(packed.encoding).multi
-  parts = fill_by_words(@alphabet, packed.encoding, message.char_list(), limit)
+  parts = fill_by_words(@alphabet, packed.encoding, message, limit)
+  proof no_cutting_needs_fewer(self, message, parts)
   if parts.size > packed.parts.size { packed } else { Packed { encoding: packed.encoding, parts } }
 }
 
@@ -138,14 +147,17 @@ fn fill_parts(alphabet: Alphabet, encoding: Encoding, message: Str, limit: Limit
   parts
 }
 
-fn fill_by_words(
-  alphabet: Alphabet,
-  encoding: Encoding,
-  chars: [Char],
-  limit: Limit,
-) -> List<Text> {
-  var parts = List<Text>(), part = "", room: Int = limit
-  for at, char in chars {
+fn fill_by_words(alphabet: Alphabet, encoding: Encoding, message: Str, limit: Limit) -> List<Text> {
+  claim result.join("") == message
+  claim result.size >= 1 and every part in result { units(alphabet, encoding, part) <= limit }
+
+  chars = message.char_list()
+  var parts = List<Text>(), part = "", room: Int = limit, at = 0
+  for char in message.chars {
+    invariant parts.join("") + part.bytes + _rest.bytes == message.bytes
+    invariant 0 <= at <= chars.size and _rest.chars.remaining() == chars[at..]
+    invariant room >= 0 and units(alphabet, encoding, part) == limit - room
+
     if room_needed(alphabet, encoding, chars, at, limit) > room {
       parts.push(replace(edit part, ""))
       room = limit
@@ -153,6 +165,7 @@ fn fill_by_words(
 
     part.push_char(char)
     room -= alphabet.width(encoding, char)
+    at += 1
   }
 
   parts.push(part)
@@ -169,6 +182,7 @@ fn room_needed(
   limit: Limit,
 ) -> Int {
   require at < chars.size
+  claim alphabet.width(encoding, chars[at]) <= result <= limit
 
   width = alphabet.width(encoding, chars[at])
   starts_word = not is_gap(chars[at]) and (at == 0 or is_gap(chars[at - 1]))
