@@ -121,6 +121,11 @@ read from the files, and stop before the output is formatted or printed.
   that takes two units is never split.
 - No part is over the limit for its encoding, and no other way of cutting the message in that
   encoding keeps to the limits with fewer parts.
+- All of that holds for `split`'s cuts between words too, and they make just as many parts as
+  `report` and `revise` count.
+- `split` only cuts a word that a part could hold if every way of keeping all such words whole takes
+  more parts. Either each of its parts runs to the last place where it may be cut, or they're all
+  cut wherever they're full.
 
 **Templates**
 - Every well-formed template is accepted, and no other. Each placeholder becomes a detail and all
