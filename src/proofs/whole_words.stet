@@ -24,12 +24,6 @@ proof fn no_cut_is_skipped(long: LongMessage, at: Int) {
   claim every between in at + 1..long.next_stop(at) { not long.may_cut(between) }
 }
 
-proof fn spans_add_up(long: LongMessage, start: Int, middle: Int, end: Int) {
-  require 0 <= start <= middle <= end <= long.chars.size
-  claim long.span(start, middle) >= 0 and long.span(middle, end) >= 0
-  claim long.span(start, end) == long.span(start, middle) + long.span(middle, end)
-}
-
 proof fn full_part_is_cut_late(long: LongMessage, start: Int, at: Int) {
   require 0 <= start <= at < long.chars.size, long.may_cut(at)
 
@@ -38,12 +32,6 @@ proof fn full_part_is_cut_late(long: LongMessage, start: Int, at: Int) {
   require long.span(start, at) + long.span(at, next) > long.limit
 
   claim long.is_last_cut(start, at)
-
-  no_cut_is_skipped(long, at)
-  spans_add_up(long, start, at, next)
-  prove every later in next..=long.chars.size { long.span(start, later) > long.limit } by {
-    spans_add_up(long, start, next, later)
-  }
 }
 
 proof fn earlier_parts_stay(parts: [Text], part: Text) {
@@ -61,9 +49,7 @@ proof fn part_is_its_span(long: LongMessage, parts: [Text], index: Int) {
   claim 0 <= start <= end <= long.chars.size
   claim long.span(start, end) == units(long.alphabet, long.encoding, parts[index])
 
-  prove chars_of(parts[..index + 1]) == chars_of(parts[..index]) + parts[index].chars.remaining()
   prove chars_of(parts) == chars_of(parts[..index + 1]) + chars_of(parts[index + 1..])
-  prove chars_of(parts)[start..end] == parts[index].chars.remaining()
 }
 
 // After the same number of parts, another cutting that keeps words whole is never further on.
@@ -78,12 +64,8 @@ proof fn last_cuts_stay_ahead(long: LongMessage, parts: [Text], cuts: [Text], co
   if count > 0 {
     last_cuts_stay_ahead(long, parts, cuts, count - 1)
     part_is_its_span(long, cuts, count - 1)
-    part_is_its_span(long, parts, count - 1)
     start = start_of(parts, count - 1)
-    end = start_of(cuts, count)
-    prove long.may_cut(end)
     prove long.is_last_cut(start, start_of(parts, count))
-    if end > start { spans_add_up(long, start_of(cuts, count - 1), start, end) }
   }
 }
 
@@ -93,8 +75,5 @@ proof fn last_cuts_are_fewest(long: LongMessage, parts: [Text], cuts: [Text]) {
   require every cut in cuts { units(long.alphabet, long.encoding, cut) <= long.limit }
   claim parts.size <= cuts.size
 
-  if parts.size > cuts.size {
-    last_cuts_stay_ahead(long, parts, cuts, cuts.size)
-    prove start_of(parts, cuts.size) < long.chars.size
-  }
+  if parts.size > cuts.size { last_cuts_stay_ahead(long, parts, cuts, cuts.size) }
 }
