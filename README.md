@@ -110,8 +110,8 @@ failed write with 3.
 | Unicode, where most emoji take two | `--unicode-single 70` | `--unicode-multi 67` |
 
 ## What's proved
-The proofs are about calls that return. They start from the C module's answer and the rows that were
-read from the files, and stop before the output is formatted or printed.
+The proofs start from the C module's answer and the rows that were read from the files, and stop before
+the output is formatted or printed. They don't rule out a crash, or a run that never ends.
 
 **Parts**
 - Each character has the class that the C module gave it. A message is Unicode exactly when one of
@@ -121,47 +121,50 @@ read from the files, and stop before the output is formatted or printed.
   that takes two units is never split.
 - No part is over the limit for its encoding, and no other way of cutting the message in that
   encoding keeps to the limits with fewer parts.
-- All of that holds for `split`'s cuts between words too, and they make just as many parts as
-  `report` and `revise` count.
-- `split` only cuts a word that a part could hold if every way of keeping all such words whole takes
-  more parts. Either each of its parts runs to the last place where it may be cut, or they're all
-  cut wherever they're full.
+- All of that holds for `split` too, which shows just as many parts as `report` and `revise` count.
+- `split` keeps whole every word that a part could hold, and puts as much in each part as it can.
+  The one exception is a message that would then need an extra part. It's cut wherever a part is
+  full, even inside a reference.
 
 **Templates**
-- Every well-formed template is accepted, and no other. Each placeholder becomes a detail and all
-  marked text a code, each in its place, and all the other text is kept.
-- A sample's values go in exactly as they are, and a message's text is its pieces joined.
-
-**Suggestions**
-- A suggestion leaves every sample value unchanged, and all marked text, and also each code, link or
-  address that was recognized in the template. Recognizing those is only tested.
-- A suggestion adds nothing but punctuation or a currency sign between a value or a code and the
-  nearest space. It leaves a space in any wording that it changes between two of them, and adds or
-  removes no character that overrides, embeds or isolates the direction of the text. This is checked
-  for each candidate at run time, and what's proved is that none gets past that check.
-- A suggestion uses only substitutions that are approved for the template's language, and the
-  message that they produce packs into fewer parts.
-- If one approved substitution would save parts by itself, within those rules, there's a suggestion
-  that saves at least as many. What a substitution matches in the wording is only tested.
+- Every well-formed template is accepted, and no other. Its placeholders and marked text are all
+  found, each in its place, and all the other text is kept.
+- A sample's values go into the message exactly as they are.
 
 **The report**
-- Each sample that suits a template has one finding, with the encoding, units and parts of its packed
-  message. The totals of messages and parts count each finding once.
+- Each sample that suits a template is measured once, with the encoding, units and parts of its
+  message. The totals of messages and parts count it once.
 - If there's a template, each sample either suits one or is counted among those that are left out in
   its language, and never both. The warnings' lines, order and printing are only tested.
 
-**Revising**
-- A new template can always be read again. Filled for any customer, it's the old message with just
-  the listed substitutions, so it takes the parts that were counted. Putting it in the CSV file is
-  only tested.
-- An edit uses only substitutions that are approved for the template's language. What's proved of a
-  suggestion's values, codes and their surroundings holds for an edit too, for every customer.
-- An edit lowers the sum of its samples' packed parts. This is checked for each edit at run time, and
-  what's proved is that none gets past that check. Finding the best edit, or any, is only tested.
+**Suggestions and edits**
+
+These hold for a suggestion from `report`, and for an edit from `revise` with any customer's values.
+- They use only substitutions that are approved for the template's language. **What a substitution
+  matches, and that the rest of the wording is kept, is only tested.**
+- They never change a customer's value, marked text, or a code, link or address that was recognized
+  in the template. Recognizing those is only tested.
+- They add nothing but punctuation or a currency sign between any of those and the nearest space, and
+  leave a space in any wording that they change between two of them. They add or remove no character
+  that overrides, embeds or isolates the direction of the text. The program checks this on every run,
+  and it's proved that nothing gets past the check. Which characters count as punctuation, or as
+  setting the direction, is only tested.
+
+**Savings**
+- A suggested message takes fewer parts, and an edit lowers the sum of its samples' parts. The program
+  checks this on every run too, by packing the new messages.
+- If one approved substitution would save parts by itself, within the rules above, `report` has a
+  suggestion that saves at least as many. Finding a saving that needs several is only tested, and so
+  is finding any edit in `revise`.
 - A month's parts are the messages sent times the samples' average, with halves rounded up, and are
   never higher after an edit.
-- The only way that the program writes a file is by the library's call that creates a new one, whole
-  or not at all. A run that's refused has made no such call that succeeded.
+
+**New templates**
+- A new template can always be read again. Filled for any customer, it gives the same message as making
+  the listed substitutions in their old one. So the samples take the parts that `revise` counted.
+  Putting the template in the CSV file is only tested.
+- The program never replaces a file or leaves part of one, and a run that's refused writes none. This
+  takes on trust the library's call that creates a new file.
 
 ## What's only tested
 - The C module, whose classification is compared with the GSM 03.38 table for every character, and
