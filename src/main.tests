@@ -914,3 +914,31 @@ test "an edit never leaves a row blank, since report would skip it" with scenari
     expect read_file("new.csv") == "template,language,text,monthly\n,,{emoji},\n,pt,,"
   })
 }
+
+test "a word is matched straight after an emoji that ends in U+FE0F" with scenarios {
+  with_tool(() => {
+    write_inputs(
+      [
+        "today,pt,\"⚠\u{fe0f}Importante: \{name}, a sua encomenda sai hoje da nossa loja da Rua Augusta.\",",
+        "arrow,pt,\"\{name}, a sua encomenda sai hoje da loja da Rua Augusta. ➡\u{fe0f}Importante✔\u{fe0f} Leia\",",
+        "inside,pt,\"⚠\u{fe0f}Importantes: \{name}, a sua encomenda sai hoje da nossa loja da Rua do Ouro.\",",
+      ],
+      ["ana,,Ana"],
+      ["pt,Importante,Aviso"],
+    )
+
+    expect run_command(revise_command) == printed([
+      "today (pt): sent 1, parts 2 → 1, saves 0.045",
+      `  "Importante" → "Aviso"`,
+      `  "⚠\ufe0fAviso: {name}, a sua encomenda sai hoje da nossa loja da Rua Augusta."`,
+      "  samples: 1 cheaper, 0 unchanged, 0 dearer",
+      "arrow (pt): sent 1, parts 2 → 1, saves 0.045",
+      `  "Importante" → "Aviso"`,
+      `  "{name}, a sua encomenda sai hoje da loja da Rua Augusta. ➡\ufe0fAviso✔\ufe0f Leia"`,
+      "  samples: 1 cheaper, 0 unchanged, 0 dearer",
+      "inside (pt): sent 1, parts 2 → 2, saves 0.000",
+      "  no approval for ⚠ (U+26A0) U+FE0F, plain letters would save 0.045 more",
+      "total: sent 3, parts 6 → 4, saves 0.090",
+    ])
+  })
+}
