@@ -39,6 +39,50 @@ test "an emoji isn't matched inside another" {
   expect with_one(each("🇹", "🇹🇫", "👩", "👧", "👩\u{200d}👧"), "", emoji) == emoji
 }
 
+// Every emoji with its U+FE0F, and the other ways to build one. A digit would make its word a code.
+fn all_emoji() -> List<Text> {
+  var emoji: List<Text> = [
+    "🚨",
+    "⚠",
+    "⚠\u{fe0e}",
+    "👍🏽",
+    "🇵🇹",
+    "#\u{fe0f}\u{20e3}",
+    "👨\u{200d}👩\u{200d}👧",
+    "🏃\u{200d}♀\u{fe0f}",
+    "🏴\u{e0067}\u{e0062}\u{e0073}\u{e0063}\u{e0074}\u{e007f}",
+  ]
+
+  ranges = unicode.property_ranges("Emoji") else panic("Unicode has this property")
+  for range in ranges.chunks(2) {
+    for point in range[0]..=range[1] {
+      char = Char.of(u32(point)) else panic("these are all characters")
+      if not char.is_digit() { emoji.push("{char}\u{fe0f}") }
+    }
+  }
+
+  emoji
+}
+
+test "any emoji is a symbol at either end of a word or a phrase" {
+  for emoji in all_emoji() {
+    expect with_one("sim", "s", "{emoji}sim") == "{emoji}s"
+    expect with_one("sim", "s", "{emoji}{emoji}sim.{emoji}") == "{emoji}{emoji}s.{emoji}"
+    expect with_one("sim {emoji}", "s ", "sim {emoji}não") == "s não"
+    expect with_one("sim", "s", "{emoji}assim") == "{emoji}assim"
+
+    // A skin tone would cling to the word's last letter.
+    if clings(emoji.char_list()[0]) { continue }
+    expect with_one("sim", "s", "sim{emoji}") == "s{emoji}"
+    expect with_one("{emoji} sim", " s", "não{emoji} sim") == "não s"
+  }
+}
+
+test "a letter is no emoji, whatever clings to it" {
+  letter = each("ℹ", "a\u{fe0f}", "a\u{301}", "a\u{200d}", "a🏽", "-\u{fe0f}")
+  expect with_one("sim", "s", "{letter}sim sim{letter}") == "{letter}sim sim{letter}"
+}
+
 test "names and codes stay as they are" {
   expect reworded(`ã {name} ã {code} ã`) == "a João a para-Ã a"
   expect reworded(`VERÃO VERÃO25 VERÃO-{code}`) == "VERAO VERÃO25 VERÃO-para-Ã"
