@@ -59,6 +59,8 @@
   anywhere, and anything longer only as whole words. But a letter isn't matched without its separate
   accent, nor an emoji inside a longer one, so "❤" doesn't match "❤" with U+FE0F after it. The
   longest match wins, and a replacement isn't replaced again.
+- For matching, an emoji is one symbol, with its U+FE0F and all else that it's made of. That includes
+  ℹ️. A keycap such as 1️⃣ has a digit, so a word that's attached to one is a code.
 - Substitutions aren't suggested if they'd put anything but punctuation or a currency sign between a
   name or a code and the nearest space, or leave no space between two of them. So "€" → "E" isn't
   suggested for `{amount}€`. Nor may they add or remove a character that overrides, embeds or

@@ -1,7 +1,7 @@
 // Applies substitutions to a message's wording.
 import unicode
 import ./message { Message, Piece }
-import ./words { clings, is_word_char }
+import ./words { clings, is_word_grapheme }
 
 pub type Pattern = Text where not it.is_empty()
 pub data Substitution { from: Pattern, to: Text }
@@ -103,9 +103,7 @@ fn is_whole(pattern: Str, wording: Str, at: Int) -> Bool {
 }
 
 fn is_inside_word(text: Str, at: Int) -> Bool {
-  var before = text[..at], after = text[at..]
-  before.next_back() is some(left)
-    and is_word_char(left)
-    and after.next_char() is some(right)
-    and is_word_char(right)
+  at > 0
+    and is_word_grapheme(text[unicode.grapheme_start(text, at - 1)..at])
+    and is_word_grapheme(unicode.first_graphemes(text[at..], 1))
 }

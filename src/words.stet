@@ -4,6 +4,14 @@ import ./message { Piece, joined }
 
 pub fn is_word_char(char: Char) -> Bool { is_base(char) or is_mark(char) }
 
+// The same, for a character with all that clings to it. No emoji is part of a word, though Unicode
+// calls ℹ a letter, and gives an emoji its look or its keycap with a mark.
+pub fn is_word_grapheme(grapheme: Str) -> Bool {
+  not grapheme.starts_with("ℹ\u{fe0f}") and grapheme.chars.any(char => {
+    is_word_char(char) and char is not '\u{fe0e}' | '\u{fe0f}' | '\u{20e3}'
+  })
+}
+
 // What a word can start with. That includes hyphens, underscores and slashes.
 fn is_base(char: Char) -> Bool {
   if char is '-' | '\u{2010}' | '\u{2011}' | '_' | '/' { return true }
