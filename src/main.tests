@@ -942,3 +942,75 @@ test "a word is matched straight after an emoji that ends in U+FE0F" with scenar
     ])
   })
 }
+
+const closed_row =
+  `closed,en,"Hi {name}, you can’t collect your parcel today, but you can call our shop.",`
+
+test "revise replaces a word or a phrase only where it's whole" with scenarios {
+  with_tool(() => {
+    write_inputs(
+      [
+        closed_row,
+        `plain,en,"Hi {name} ★ you can't collect your parcel today, but (you can) call us now",`,
+        `ready,en,"Hello {name}, your order is ready. It’s waiting for you at our shop in the Chiado.",`,
+        `check,fr,"Bientôt, {name}: confirmez l’adresse—adresse de livraison, ou autre adresse.",`,
+      ],
+      ["ana,,Ana"],
+      ["en,you can,please", "en,’s,'s", "fr,adresse,adr"],
+    )
+
+    expect run_command(revise_command) == printed([
+      "closed (en): sent 1, parts 2 → 1, saves 0.045",
+      `  "you can" → "please"`,
+      `  "Hi {name}, you can’t collect your parcel today, but please call our shop."`,
+      "  samples: 1 cheaper, 0 unchanged, 0 dearer",
+      "plain (en): sent 1, parts 2 → 1, saves 0.045",
+      `  "you can" → "please"`,
+      `  "Hi {name} ★ you can't collect your parcel today, but (please) call us now"`,
+      "  samples: 1 cheaper, 0 unchanged, 0 dearer",
+      "ready (en): sent 1, parts 2 → 1, saves 0.045",
+      `  "’s" → "'s"`,
+      `  "Hello {name}, your order is ready. It's waiting for you at our shop in the Chiado."`,
+      "  samples: 1 cheaper, 0 unchanged, 0 dearer",
+      "check (fr): sent 1, parts 2 → 1, saves 0.045",
+      `  "adresse" → "adr"`,
+      `  "Bientôt, {name}: confirmez l’adresse—adresse de livraison, ou autre adr."`,
+      "  samples: 1 cheaper, 0 unchanged, 0 dearer",
+      "total: sent 4, parts 8 → 4, saves 0.180",
+    ])
+  })
+}
+
+test "report suggests a word or a phrase only where it's whole" with scenarios {
+  with_tool(() => {
+    write_inputs(
+      [
+        closed_row,
+        "today,pt,\"⚠\u{fe0f}Importante: \{name}, a sua encomenda sai hoje da nossa loja da Rua Augusta.\",",
+      ],
+      ["ana,,Ana"],
+      ["en,you can,please", "pt,Importante,Aviso"],
+    )
+
+    expect run_command("report t.csv s.csv --price 0.045 --approved a.csv") == printed([
+      "closed (en)",
+      "  ana: 2 parts, 71 Unicode units, 0.090",
+      "    1 part with plain letters for ’ (U+2019) in the wording",
+      `    1 part without the length of {name} (3 units)`,
+      `    save 1 part (0.045) with "you can" → "please"`,
+      `      "Hi Ana, you can’t collect your parcel today, but please call our shop."`,
+      "",
+      "today (pt)",
+      "  ana: 2 parts, 73 Unicode units, 0.090",
+      "    1 part with plain letters for ⚠ (U+26A0) U+FE0F in the wording",
+      `    1 part without the length of {name} (3 units)`,
+      `    save 1 part (0.045) with "Importante" → "Aviso"`,
+      `      "⚠\ufe0fAviso: Ana, a sua encomenda sai hoje da nossa loja da Rua Augusta."`,
+      "",
+      "template  language  messages  parts  old estimate   cost  if substituted",
+      "closed    en               1      2         0.090  0.090           0.045",
+      "today     pt               1      2         0.090  0.090           0.045",
+      "total                      2      4         0.180  0.180           0.090",
+    ])
+  })
+}
