@@ -150,3 +150,91 @@ test "phrases are replaced as they would be in a list of words" (
 
   expect apply(offered, filled(spaced(words))).text() == expected.join(" ")
 }
+
+type Kind = letter | sign | space | other
+
+// A `name` stands for a placeholder. What's `other` is neither a letter nor a sign.
+table Glyph | text: Str   | kind: Kind {
+  plain     | "a"         | :letter
+  accented  | "e\u{301}"  | :letter
+  digit     | "2"         | :letter
+  hyphen    | "-"         | :letter
+  slash     | "/"         | :letter
+  quote     | "’"         | :sign
+  ordinal   | "º"         | :sign
+  emoji     | "⚠\u{fe0f}" | :sign
+  space     | " "         | :space
+  no_break  | "\u{a0}"    | :space
+  invisible | "\u{200b}"  | :other
+  name      | ""          | :other
+}
+
+fn spelled(glyphs: [Glyph]) -> Text { glyphs.map(glyph => glyph.text).join("") }
+
+// `outward` is all that lies beyond this end of a phrase, nearest first.
+fn may_end(end: Glyph, outward: [Glyph]) -> Bool {
+  end.kind is not :letter
+    or outward.first_where(glyph => glyph.kind is not :sign)?.kind is none | some(:space)
+}
+
+// The pieces are built by hand, so that no text is taken for a code.
+fn message_of(glyphs: [Glyph]) -> Message {
+  var pieces = List<Piece>(), text = ""
+  for glyph in glyphs {
+    if glyph is :name {
+      pieces.push(Piece { origin: :wording, text: replace(edit text, "") })
+      pieces.push(Piece { origin: :detail("name"), text: "" })
+    }
+
+    text.add(glyph.text)
+  }
+
+  Message { pieces: pieces + [Piece { origin: :wording, text }] }
+}
+
+fn expect_only_whole_words(from: [Glyph], glyphs: [Glyph]) {
+  var expected = "", at = 0
+  while at < glyphs.size {
+    is_match = glyphs[at..].first_items(from.size) == from
+      and (from.size == 1
+        or (may_end(from[0], glyphs[..at].reversed())
+          and may_end(from[from.size - 1], glyphs[at + from.size..])))
+
+    expected.add(if is_match { "X" } else { glyphs[at].text })
+    at += if is_match { from.size } else { 1 }
+  }
+
+  substitution = Substitution { from: spelled(from), to: "X" }
+  expect apply([substitution], message_of(glyphs)).text() == expected
+  expect matches_in(substitution, message_of(glyphs)) == expected.has('X')
+}
+
+test "each end of a phrase is tried against every three characters that could be beyond it" {
+  end = each(Glyph.all.filter(glyph => glyph is not :name))
+  var beyond: List<List<Glyph>> = [[]]
+  for _ in 0..3 {
+    beyond = [List<Glyph>()] + beyond.flat_map(rest => Glyph.all.map(glyph => rest + [glyph]))
+  }
+
+  for glyphs in beyond {
+    expect_only_whole_words([:plain, end], [Glyph.plain, end] + glyphs)
+    expect_only_whole_words([end, :plain], glyphs + [end, :plain])
+  }
+}
+
+test "whatever is cut from a template is replaced just where it's whole" (glyphs: List<Glyph>) {
+  for start in 0..glyphs.size {
+    for size in 1..=4 {
+      from = glyphs[start..].first_items(size)
+      if not from.has(:name) { expect_only_whole_words(from, glyphs) }
+    }
+  }
+}
+
+test "a word goes on into a placeholder or marked text" {
+  code = each(`{name}`, `{=★}`)
+  rules = [("s parcel", "s box"), ("pour l", "l"), ("o n", "n"), ("hoje", "hj")]
+  offered = rules.map(((from, to)) => Substitution { from, to })
+  message = filled("{code}’s parcel pour l’{code} o nº{code} hoje, {code}", each("Ana", "", " "))
+  expect apply(offered, message).text() == message.text().replace("hoje", "hj")
+}
