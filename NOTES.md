@@ -23,6 +23,7 @@
     language.
 11. No edit changes a customer's details, a code, a link or marked text, or joins anything to one.
 12. `revise` never replaces a file, and never leaves part of one. A refused run writes nothing.
+13. A word or a phrase is never replaced inside a longer word.
 
 ## Other rules
 - The basic alphabet is GSM 03.38 with its extension table, and no shift tables.
@@ -59,6 +60,10 @@
   anywhere, and anything longer only as whole words. But a letter isn't matched without its separate
   accent, nor an emoji inside a longer one, so "❤" doesn't match "❤" with U+FE0F after it. The
   longest match wins, and a replacement isn't replaced again.
+- Where a `from` of several characters begins or ends with a letter or a digit, only punctuation and
+  symbols may stand between that end and the nearest space, or the template's edge. Anything else goes
+  on with the word, such as ², a zero-width space, marked text or a placeholder, even an empty one.
+  So `s parcel` doesn't match in `{name}’s parcel`. Any other end matches anywhere.
 - For matching, an emoji is one symbol, with its U+FE0F and all else that it's made of. That includes
   ℹ️. A keycap such as 1️⃣ has a digit, so a word that's attached to one is a code.
 - Substitutions aren't suggested if they'd put anything but punctuation or a currency sign between a

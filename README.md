@@ -48,6 +48,10 @@ applies to every language.
 | samples | `sample`, `language`, and one for each placeholder |
 | `--approved` (optional) | `language`, `from`, `to`. `from` is a character, a word or a phrase |
 
+A word or a phrase is only replaced where it's whole. So `adresse` matches in `(adresse),` and
+`⚠️adresse`, and not in `l’adresse`, `ici—adresse` or `adresse-type`. An end that isn't a letter or a
+digit can be anywhere, so `’s` matches in `It’s`. One character matches anywhere.
+
 Samples whose language has no template are left out, with one warning for each language on standard
 error. It gives the line of the first of them, and doesn't change the exit status.
 
@@ -175,8 +179,9 @@ These hold for a suggestion from `report`, and for an edit from `revise` with an
   kinds, and generated links are looked for in the suggestions.
 - That the characters which are allowed beside a name never become part of it. Every one is tried.
 - That text attached to marked text is treated as it is beside a placeholder.
-- Matching and replacing in the wording, and that the rest of it is kept. Phrases are compared with
-  a model on lists of words.
+- Matching and replacing in the wording, that nothing is replaced inside a longer word, and that the
+  rest of it is kept. Phrases are compared with a model on lists of words, and with one on letters,
+  signs, spaces and placeholders. Every emoji is tried beside a word.
 - That the best saving is found when it takes several substitutions, and that none of those listed
   is spare. The search is compared with trying every set of letters, words and phrases, under small
   limits, and among many substitutions that make no difference. It can miss a saving if over ten

@@ -3,7 +3,7 @@
 import ./alphabet { Alphabet, Encoding }
 import ./message { Message }
 import ./packing { Carrier }
-import ./substitution { Substitution, longest_match, matches_at }
+import ./substitution { Substitution, Wording, longest_match, matches_at }
 
 // The sets that have all of `kept`, followed by any of `optional`.
 pub data Sets { kept: [Substitution], optional: [Substitution] }
@@ -25,25 +25,25 @@ fn least_units(alphabet: Alphabet, encoding: Encoding, sets: Sets, message: Mess
     if piece.origin is not :wording { units += try sent_units(alphabet, encoding, piece.text) }
   }
 
-  for piece in message.pieces {
+  for index, piece in message.pieces {
     if piece.origin is :wording {
-      units += try shortest_wording(alphabet, encoding, sets, piece.text)
+      units += try shortest_wording(alphabet, encoding, sets, Wording.of(message, index))
     }
   }
 
   units
 }
 
-fn shortest_wording(alphabet: Alphabet, encoding: Encoding, sets: Sets, wording: Str) -> Int? {
+fn shortest_wording(alphabet: Alphabet, encoding: Encoding, sets: Sets, wording: Wording) -> Int? {
   // The fewest units that the wording up to each byte can be turned into.
-  var shortest: List<Int?> = List.filled(wording.size + 1, none)
+  var shortest: List<Int?> = List.filled(wording.text.size + 1, none)
   shortest[0] = 0
-  for at in 0..wording.size {
+  for at in 0..wording.text.size {
     so_far = shortest[at] else continue
 
     // What happens here unless an optional substitution takes over.
     sure = longest_match(sets.kept, wording, at)
-    char = wording[at..].first_chars(1)
+    char = wording.text[at..].first_chars(1)
     (from, to) = if sure is some(found) { (found.from[..], found.to[..]) } else { (char, char) }
     if sent_units(alphabet, encoding, to) is some(units) {
       lower(edit shortest[at + from.size], so_far + units)
@@ -58,7 +58,7 @@ fn shortest_wording(alphabet: Alphabet, encoding: Encoding, sets: Sets, wording:
     }
   }
 
-  shortest[wording.size]
+  shortest[wording.text.size]
 }
 
 fn lower(edit least: Int?, units: Int) { least = min(least else units, units) }

@@ -1,10 +1,22 @@
 // Applies substitutions to a message's wording.
 import unicode
 import ./message { Message, Piece }
-import ./words { clings, is_word_grapheme }
+import ./words { clings, is_word_grapheme, word_ends_before, word_starts_after }
 
 pub type Pattern = Text where not it.is_empty()
 pub data Substitution { from: Pattern, to: Text }
+
+// A piece of wording. Unless it's the first or the last, a word may go on into the name or the code
+// that's beside it. That may be empty for one customer and not the next, so its text doesn't count.
+pub data Wording { text: Str, is_first: Bool, is_last: Bool }
+
+pub fn Wording.of(message: Message, index: Int) -> Wording {
+  Wording {
+    text: message.pieces[index].text,
+    is_first: index == 0,
+    is_last: index == message.pieces.size - 1,
+  }
+}
 
 pub fn apply(substitutions: [Substitution], message: Message) -> Message {
   // **Names and reference codes are never touched.**
@@ -13,9 +25,13 @@ pub fn apply(substitutions: [Substitution], message: Message) -> Message {
     result == message
   }
 
-  pieces = message.pieces.map(piece => {
+  pieces = List.filled_by(message.pieces.size, index => {
+    piece = message.pieces[index]
     match piece.origin {
-      :wording => Piece { origin: :wording, text: reword(substitutions, piece.text) }
+      :wording => Piece {
+        origin: :wording,
+        text: reword(substitutions, Wording.of(message, index)),
+      }
       :code | :detail(_) => piece
     }
   })
@@ -40,10 +56,11 @@ pub fn occurs_in(substitution: Substitution, message: Message) -> Bool {
 
 // Whether it occurs where it could be replaced, and not only inside longer words.
 pub fn matches_in(substitution: Substitution, message: Message) -> Bool {
-  for piece in message.pieces {
+  for index, piece in message.pieces {
     if piece.origin is not :wording { continue }
+    wording = Wording.of(message, index)
     for at in 0..piece.text.size {
-      if matches_at(substitution.from, piece.text, at) { return true }
+      if matches_at(substitution.from, wording, at) { return true }
     }
   }
 
@@ -51,26 +68,31 @@ pub fn matches_in(substitution: Substitution, message: Message) -> Bool {
 }
 
 // Goes from left to right, taking the longest match. A replacement is never replaced in its turn.
-fn reword(substitutions: [Substitution], wording: Str) -> Text {
-  if not substitutions.any(substitution => wording.contains(substitution.from)) { return wording }
+fn reword(substitutions: [Substitution], wording: Wording) -> Text {
+  text = wording.text
+  if not substitutions.any(substitution => text.contains(substitution.from)) { return text }
 
   var reworded = "", done = 0, at = 0
-  while at < wording.size {
+  while at < text.size {
     if longest_match(substitutions, wording, at) is some(substitution) {
-      reworded.add(wording[done..at])
+      reworded.add(text[done..at])
       reworded.add(substitution.to)
       at += substitution.from.size
       done = at
     } else {
-      at += wording[at..].first_chars(1).size
+      at += text[at..].first_chars(1).size
     }
   }
 
-  reworded + wording[done..]
+  reworded + text[done..]
 }
 
 // Of two that are as long, the first wins.
-pub fn longest_match(substitutions: [Substitution], wording: Str, at: Int) -> read Substitution? {
+pub fn longest_match(
+  substitutions: [Substitution],
+  wording: Wording,
+  at: Int,
+) -> read Substitution? {
   var longest: Int? = none, size = 0
   for index, substitution in substitutions {
     if substitution.from.size > size and matches_at(substitution.from, wording, at) {
@@ -83,27 +105,26 @@ pub fn longest_match(substitutions: [Substitution], wording: Str, at: Int) -> re
 }
 
 // A pattern never matches a letter without its accent, or one emoji inside another. Otherwise one
-// character matches anywhere, even an accent by itself or half of a CR LF. A longer pattern can't
-// start or end inside a word.
-pub inline fn matches_at(pattern: Str, wording: Str, at: Int) -> Bool {
+// character matches anywhere, even an accent by itself or half of a CR LF. Where a longer pattern
+// has a letter or a digit at an end, the word has to end there too.
+pub inline fn matches_at(pattern: Str, wording: Wording, at: Int) -> Bool {
   // Most patterns fail at the first byte, which is much quicker to compare.
-  wording[at] == pattern[0]
-    and wording[at..].starts_with(pattern)
+  wording.text[at] == pattern[0]
+    and wording.text[at..].starts_with(pattern)
     and is_whole(pattern, wording, at)
 }
 
-fn is_whole(pattern: Str, wording: Str, at: Int) -> Bool {
+fn is_whole(pattern: Str, wording: Wording, at: Int) -> Bool {
+  text = wording.text
   length = unicode.grapheme_count(pattern)
-  if unicode.grapheme_start(wording, at) != at
-      or unicode.first_graphemes(wording[at..], length) != pattern {
+  if unicode.grapheme_start(text, at) != at
+      or unicode.first_graphemes(text[at..], length) != pattern {
     return pattern.char_list() is [char] and (clings(char) or char is '\r' | '\n')
   }
 
-  length == 1 or not (is_inside_word(wording, at) or is_inside_word(wording, at + pattern.size))
-}
-
-fn is_inside_word(text: Str, at: Int) -> Bool {
-  at > 0
-    and is_word_grapheme(text[unicode.grapheme_start(text, at - 1)..at])
-    and is_word_grapheme(unicode.first_graphemes(text[at..], 1))
+  if length == 1 { return true }
+  first = unicode.first_graphemes(pattern, 1)
+  last = pattern[unicode.grapheme_start(pattern, pattern.size - 1)..]
+  (not is_word_grapheme(first) or word_starts_after(text[..at], wording.is_first))
+    and (not is_word_grapheme(last) or word_ends_before(text[at + pattern.size..], wording.is_last))
 }

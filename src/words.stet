@@ -28,6 +28,31 @@ fn is_mark(char: Char) -> Bool {
 // Whether it's seen as part of the character before it, as a separate accent or a joiner is.
 pub fn clings(char: Char) -> Bool { unicode.grapheme_count("a{char}") == 1 }
 
+// Whether a word starts after this text, because only punctuation and symbols lead back to a space.
+// `is_edge` is whether the text starts the template, and so follows no name or code.
+pub fn word_starts_after(text: Str, is_edge: Bool) -> Bool {
+  (rest, between) = unicode.split_suffix_where(text, may_be_in_sign)
+  var before = rest
+  (before.next_back()?.is_space() else is_edge) and unicode.graphemes(between).all(is_sign)
+}
+
+// The same, for the text that follows a word.
+pub fn word_ends_before(text: Str, is_edge: Bool) -> Bool {
+  (between, rest) = unicode.split_prefix_where(text, may_be_in_sign)
+  var after = rest
+  (after.next_char()?.is_space() else is_edge) and unicode.graphemes(between).all(is_sign)
+}
+
+// Stopping at a letter keeps a long text with no spaces from being read again at each match.
+fn may_be_in_sign(char: Char) -> Bool { not char.is_space() and (not is_base(char) or char == 'ℹ') }
+
+fn is_sign(grapheme: Str) -> Bool {
+  not is_word_grapheme(grapheme)
+    and grapheme.chars.any(
+      char => unicode.is_punctuation_or_symbol(char) or char is 'ª' | 'º' | 'ℹ'
+    )
+}
+
 // These are written against a placeholder, as in "{name}’s", without being part of a code.
 const affixes: List<Text> = ["’s", "d’", "l’", "L’", "nº", "Nº", "n.º", "N.º"]
 
