@@ -1014,3 +1014,50 @@ test "report suggests a word or a phrase only where it's whole" with scenarios {
     ])
   })
 }
+
+const pickup_text =
+  `"Olá {name}, a sua encomenda já está disponível para levantamento na loja do Chiado."`
+
+test "a row that would delete a letter is refused, whatever its language" with scenarios {
+  with_tool(() => {
+    reason = `"to" is blank, which would delete the letter`
+    write_inputs(["pickup,pt,{pickup_text},"], ["ana,,Ana"], ["pt,í,i", "pt,á,"])
+    expect run_command("{revise_command} --out new.csv") == refused("a.csv:3: {reason} á")
+    expect read_file("new.csv") is none
+
+    write_rows("a.csv", "language,from,to", ["es,o, ", "pt,á,a", "pt,í,i"])
+    expect run_command("report t.csv s.csv --price 0.045 --approved a.csv")
+      == refused("a.csv:2: {reason} o")
+  })
+}
+
+test "an empty replacement deletes an emoji, a phrase or a letter of another script"
+    with scenarios {
+  with_tool(() => {
+    write_inputs(
+      [
+        `smile,pt,"{name}, a sua encomenda sai hoje da nossa loja da Rua Augusta, em Lisboa. Obrigado!😀",`,
+        `call,pt,"Olá {name}, por favor ligue hoje para o nosso centro de apoio ao cliente, sim?",`,
+        `day,ru,"{name}, your order from Пермь leaves our shop today, and arrives on Monday.",`,
+      ],
+      ["ana,,Ana"],
+      ["pt,😀,", "pt,por favor ,", "ru,П,P", "ru,е,e", "ru,р,r", "ru,м,m", "ru,ь,"],
+    )
+
+    expect run_command(revise_command) == printed([
+      "smile (pt): sent 1, parts 2 → 1, saves 0.045",
+      `  "😀" → ""`,
+      `  "{name}, a sua encomenda sai hoje da nossa loja da Rua Augusta, em Lisboa. Obrigado!"`,
+      "  samples: 1 cheaper, 0 unchanged, 0 dearer",
+      "call (pt): sent 1, parts 2 → 1, saves 0.045",
+      `  "por favor " → ""`,
+      `  "Olá {name}, ligue hoje para o nosso centro de apoio ao cliente, sim?"`,
+      "  samples: 1 cheaper, 0 unchanged, 0 dearer",
+      "day (ru): sent 1, parts 2 → 1, saves 0.045",
+      `  "П" → "P", "е" → "e", "р" → "r", "м" → "m", "ь" → ""`,
+      `  "{name}, your order from Perm leaves our shop today, and arrives on Monday."`,
+      "  samples: 1 cheaper, 0 unchanged, 0 dearer",
+      "total: sent 3, parts 6 → 3, saves 0.135",
+    ])
+  })
+}
