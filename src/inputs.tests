@@ -63,6 +63,33 @@ test "a substitution's spaces count, and only its replacement may be empty" {
   expect approvals("language,from,to\npt,,a") fails BadInput { line: 2, .. }
 }
 
+fn is_accepted(from: Str, to: Str) -> Bool {
+  var writer = csv.Writer.for_programs(',')
+  for row in [["language", "from", "to"], ["pt", "ã", "a"], ["xx", from, to]] {
+    writer.write_row(row.map(cell => "{cell}"))
+  }
+
+  found = approvals(writer.take_text()) catch BadInput { line: 3, .. } { return false }
+  expect found[1].substitution == Substitution { from, to }
+  true
+}
+
+test "no row can blank a letter up to U+024F, and any other row is accepted" {
+  accents = each("", "\u{301}", "\u{323}\u{302}")
+  for point in 0..0x500 {
+    char = Char.of(u32(point)) else panic("these are all characters")
+    is_letter = char is 'A'..='Z' | 'a'..='z' | 'µ' | 'À'..='Ö' | 'Ø'..='ö' | 'ø'..='\u{24f}'
+    for blank in ["", " ", "\t\u{a0} ", "\u{200b}"] {
+      expect is_accepted("{char}{accents}", blank) == not is_letter
+    }
+
+    expect is_accepted("{char}{accents}", " a")
+    for longer in ["{char}{accents}a", "{char}{accents} ", " {char}{accents}"] {
+      expect is_accepted(longer, "")
+    }
+  }
+}
+
 fn monthly_of(cell: Str) -> Int? {
   templates("template,language,text,monthly\nhello,pt,Olá,\"{cell}\"")[0].monthly()
 }
