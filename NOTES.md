@@ -66,6 +66,7 @@
   So `s parcel` doesn't match in `{name}’s parcel`. Any other end matches anywhere.
 - For matching, an emoji is one symbol, with its U+FE0F and all else that it's made of. That includes
   ℹ️. A keycap such as 1️⃣ has a digit, so a word that's attached to one is a code.
+- For an unfinished row, zero-width spaces and joiners in `to` count as spaces, as in marked text.
 - Substitutions aren't suggested if they'd put anything but punctuation or a currency sign between a
   name or a code and the nearest space, or leave no space between two of them. So "€" → "E" isn't
   suggested for `{amount}€`. Nor may they add or remove a character that overrides, embeds or

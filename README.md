@@ -52,6 +52,12 @@ A word or a phrase is only replaced where it's whole. So `adresse` matches in `(
 `⚠️adresse`, and not in `l’adresse`, `ici—adresse` or `adresse-type`. An end that isn't a letter or a
 digit can be anywhere, so `’s` matches in `It’s`. One character matches anywhere.
 
+An empty `to` deletes, as for an emoji, a phrase or the Russian `ь`. But a row is taken as unfinished
+if its `from` is one letter up to U+024F, with or without separate accents, and its `to` is empty or
+only spaces. That refuses the run, whatever the row's language. ª and º aren't letters here.
+
+    parts: approved.csv:3: "to" is blank, which would delete the letter á
+
 Samples whose language has no template are left out, with one warning for each language on standard
 error. It gives the line of the first of them, and doesn't change the exit status.
 
@@ -173,7 +179,8 @@ These hold for a suggestion from `report`, and for an edit from `revise` with an
 ## What's only tested
 - The C module, whose classification is compared with the GSM 03.38 table for every character, and
   its old estimate.
-- Reading the command line and the files, including that a language's case is ignored.
+- Reading the command line and the files, including that a language's case is ignored, and that an
+  unfinished row is refused. That's tried for every character below U+0500.
 - Recognizing codes, with every character below U+3100 as the one that joins a code's groups.
 - Recognizing links and addresses. The rule is tried on every word of five letters and signs of seven
   kinds, and generated links are looked for in the suggestions.

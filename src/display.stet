@@ -3,7 +3,7 @@ import json
 import unicode
 import ./alphabet { Encoding }
 import ./substitution { Substitution }
-import ./words { clings }
+import ./words { clings, last_plain_letter }
 
 // Writes text as a JSON string, so that each of its characters can be seen, and a control character
 // can't act on the terminal.
@@ -31,8 +31,6 @@ fn is_visible(char: Char) -> Bool {
 pub fn label(name: Str) -> Text {
   if name.char_list().any(char => char.is_unsafe_to_print()) { quoted(name) } else { name }
 }
-
-const last_plain_letter: Char = '\u{24f}'  // the end of Latin Extended-B
 
 // Punctuation has look-alikes, such as ’ and ', and so do the letters of other scripts, so they get
 // their codes too. A space or a lone accent can't be seen, and gets only that.

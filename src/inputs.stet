@@ -3,6 +3,7 @@ import csv
 import unicode
 import ./substitution { Pattern, Substitution }
 import ./template { Template }
+import ./words { is_one_plain_letter }
 
 // A language is kept in lower case. In a sample or an approval, an empty one stands for every
 // language.
@@ -77,7 +78,14 @@ pub fn samples(text: Str) -> List<Sample> {
 pub fn approvals(text: Str) -> List<Approval> {
   rows(text, ["language", "from", "to"]).map(row => {
     from = Pattern.of(row.cell("from")) else fail row.error("\"from\" is empty")
-    Approval { language: row.language(), substitution: Substitution { from, to: row.cell("to") } }
+    to = row.cell("to")
+
+    // Such a row is unfinished, and would take the letter out of every word.
+    if is_one_plain_letter(from) and to.is_blank() {
+      fail row.error("\"to\" is blank, which would delete the letter {from}")
+    }
+
+    Approval { language: row.language(), substitution: Substitution { from, to } }
   })
 }
 

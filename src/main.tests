@@ -874,6 +874,10 @@ fn quoted_cell(text: Str) -> Text { "\"{text.replace(`"`, `""`)}\"" }
 
 fn spelled(signs: [Sign]) -> Text { signs.map(sign => "{sign}").join("") }
 
+fn approved_rows(rules: [(Sign, Signs)]) -> List<Text> {
+  rules.map(((from, to)) => ",{quoted_cell("{from}")},{quoted_cell(spelled(to))}") + [",á,a"]
+}
+
 const tiny_limits = "--basic-single 9 --basic-multi 7 --unicode-single 4 --unicode-multi 3"
 
 // The numbers of messages and of parts in the report's last line.
@@ -892,10 +896,17 @@ test "report gives the sums that revise counted, for the old file and for the wr
     write_inputs(
       texts.map(text => "t,pt,{quoted_cell(text.map(fragment => fragment.typed).join(""))},"),
       ["ana,,Ana", "other,,{quoted_cell(spelled(name))}"],
-      rules.map(((from, to)) => ",{quoted_cell("{from}")},{quoted_cell(spelled(to))}") + [",á,a"],
+      approved_rows(rules),
     )
 
-    output = run_command("{revise_command} --out new.csv {tiny_limits}").stdout.lines()
+    command = "{revise_command} --out new.csv {tiny_limits}"
+    finished = rules.filter(((from, to)) => from is not 'á' | 'j' or to.any(sign => sign != ' '))
+    if finished != rules {
+      expect run_command(command).exit_code == 2 and read_file("new.csv") is none
+      write_rows("a.csv", "language,from,to", approved_rows(finished))
+    }
+
+    output = run_command(command).stdout.lines()
     (sent, before) = reported_totals("t.csv")
     (still_sent, after) = reported_totals("new.csv")
     expect still_sent == sent

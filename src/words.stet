@@ -25,6 +25,15 @@ fn is_mark(char: Char) -> Bool {
   unicode.category(char) is :nonspacing_mark | :spacing_mark | :enclosing_mark
 }
 
+pub const last_plain_letter: Char = '\u{24f}'  // the end of Latin Extended-B
+
+// Whether the text is one letter up to there, with any separate accents.
+pub fn is_one_plain_letter(text: Str) -> Bool {
+  var accents = text
+  letter = accents.next_char() else return false
+  is_letter(letter) and letter <= last_plain_letter and accents.chars.all(is_mark)
+}
+
 // Whether it's seen as part of the character before it, as a separate accent or a joiner is.
 pub fn clings(char: Char) -> Bool { unicode.grapheme_count("a{char}") == 1 }
 
