@@ -1072,3 +1072,21 @@ test "an empty replacement deletes an emoji, a phrase or a letter of another scr
     ])
   })
 }
+
+test "revise reads a column headed Monthly, and --out keeps the heading" with scenarios {
+  with_tool(() => {
+    write_inputs([], ["ana,,Ana"], ["pt,á,a", "pt,í,i"])
+    heading = "template,language,text,Monthly"
+    write_rows("t.csv", heading, ["pickup,pt,{pickup_text},9000", `hello,pt,Olá {name}!,`])
+    expect run_command("{revise_command} --out new.csv") == printed([
+      "pickup (pt): sent 9,000, parts 18,000 → 9,000, saves 405.000",
+      `  "á" → "a", "í" → "i"`,
+      `  "Ola {name}, a sua encomenda ja esta disponivel para levantamento na loja do Chiado."`,
+      "  samples: 1 cheaper, 0 unchanged, 0 dearer",
+      "hello (pt): sent 1, parts 1 → 1, saves 0.000",
+      "total: sent 9,001, parts 18,001 → 9,001, saves 405.000",
+    ])
+
+    expect read_file("new.csv")?.starts_with("{heading}\n") == true
+  })
+}
