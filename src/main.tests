@@ -1090,3 +1090,40 @@ test "revise reads a column headed Monthly, and --out keeps the heading" with sc
     expect read_file("new.csv")?.starts_with("{heading}\n") == true
   })
 }
+
+// Each Bool says whether that letter is a capital.
+type MonthlyColumns = List<[Bool; 7]> where it.size <= 3
+
+fn monthly_heading(capitals: [Bool; 7]) -> Text {
+  List.filled_by(7, at => (if capitals[at] { "MONTHLY" } else { "monthly" })[at..at + 1]).join("")
+}
+
+test "a month's count is read or refused, in any capitals, and report never minds it" (
+  columns: MonthlyColumns,
+  has_template: Bool,
+) with scenarios {
+  headings = columns.map(monthly_heading)
+  with_tool(() => {
+    rows: List<Text> = if has_template { ["t,pt,Olá,5"] } else { [] }
+    write_inputs([], ["ana,,Ana"], [])
+    write_rows("t.csv", "template,language,text,Monthly cost", rows)
+    plain_report = run_command("report t.csv s.csv --price 1")
+
+    // The blank line puts the headings on line 2.
+    heading = "\ntemplate,language,text,Monthly cost" + headings.map(name => ", {name}").join("")
+    write_rows("t.csv", heading, rows.map(row => row + ",700".repeat(headings.size)))
+    outcome = run_command("{revise_command} --out new.csv")
+    if headings.size > 1 {
+      expect outcome.exit_code == 2 and outcome.stderr.starts_with("parts: t.csv:2: ")
+      expect outcome.stdout == "" and read_file("new.csv") is none
+    } else {
+      sent = if not has_template { 0 } else if headings.is_empty() { 1 } else { 700 }
+      expect outcome.stdout.contains("total: sent {sent},")
+      expect read_file("new.csv") == read_file("t.csv")
+    }
+
+    // Two headings that are exactly the same are refused in any file.
+    report = run_command("report t.csv s.csv --price 1")
+    expect report == if Set.of(headings).size == headings.size { plain_report } else { outcome }
+  })
+}
