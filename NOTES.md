@@ -100,6 +100,8 @@
   allowed, all together, and none that it lists is spare. The output doesn't say which search it was.
 - `monthly` is ASCII digits, up to 1000000000, with no spaces around them. If it's empty or missing,
   it's the number of the template's samples. `report` ignores it.
+- Two `monthly` columns in different capitals refuse `revise`, even if they agree or there's no
+  template. `report` only refuses headings that are exactly the same.
 - A month's parts are `monthly` × the sum ÷ the number of samples, to the nearest whole, halves up. A
   saving is the price times the difference between two such figures.
 - The largest saving comes first, with ties in file order. At a price of 0, all are ties.

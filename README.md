@@ -78,7 +78,8 @@ That prints [example/revise.txt](example/revise.txt), with the month's largest s
     total: sent 11,400, parts 22,600 → 15,900, saves 301.500
 
 - `monthly` is the messages sent in a month, in digits only, up to 1000000000. Without it, each sample
-  counts as one message.
+  counts as one message. This heading may have any mix of capitals, and a file with two such columns
+  is refused.
 - A line such as `no approval for õ, plain letters would save 14.985 more` names the characters to
   ask approval for.
 - `--out` writes the templates with their edits, and keeps the rest of the file as it was. It refuses

@@ -48,10 +48,24 @@ pub fn templates(text: Str) -> List<Entry> {
       name: row.cell("template"),
       language: row.language(),
       template,
-      monthly_cell: row.cells.get("monthly") else "",
+      monthly_cell: row.monthly_cell(),
       has_only_text: row.cells.all((column, cell) => column == "text" or cell.is_empty()),
     }
   })
+}
+
+fn is_monthly(column: Str) -> Bool { column.trim().equals_no_case_ascii("monthly") }
+
+// Refuses a file that `templates` has read, if it's unclear which column has the month's messages.
+// This is apart from the rest, because `report` ignores those columns.
+pub fn check_monthly_column(file: Str) {
+  reader = csv.named_reader(file, find_separator(file, template_columns)) catch _ {
+    panic("the file has been read already")
+  }
+
+  if reader.names.count(name => is_monthly(name)) > 1 {
+    fail BadInput { line: reader.line, reason: "there's more than one column named \"monthly\"" }
+  }
 }
 
 // Puts new texts in a file that `templates` has read, each by its entry's `row`. The rest of the
@@ -95,6 +109,14 @@ type Row { line: Size, number: Size, cells: Map<Text, Text> }
 fn Row.cell(self, column: Str) -> Str { @cells.get(column) else panic("the column is required") }
 
 fn Row.language(self) -> Text { unicode.name_key(@cell("language")) }
+
+fn Row.monthly_cell(self) -> Str {
+  for column, cell in @cells {
+    if is_monthly(column) { return cell }
+  }
+
+  ""
+}
 
 fn Row.error(self, reason: Str) -> BadInput { BadInput { line: @line, reason } }
 

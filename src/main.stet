@@ -104,6 +104,7 @@ fn run_report(carrier: Carrier, options: ReportOptions) -> Text {
 
 fn run_revise(carrier: Carrier, options: ReportOptions, out: Path?) -> Text {
   files = Files.load(options)
+  inputs.check_monthly_column(files.templates_text) catch e { fail refusal(options.templates, e) }
   revisions = files.entries.map(entry => {
     revision.revise(carrier, entry, files.samples, files.approvals)
   }) catch e {
