@@ -627,6 +627,7 @@ test "an edit may make a sample dearer, and there's none that only breaks even" 
       `  "{name}, a sua encomenda vai a caminho, falta mesmo muito pouco..."`,
       "  samples: 2 cheaper, 0 unchanged, 1 dearer",
       "soon (en): sent 2, parts 3 → 3, saves 0.000",
+      "  approved but not replaced: … (U+2026), plain letters would save 0.045 more",
       "total: sent 5, parts 8 → 7, saves 0.045",
     ])
   })
@@ -1125,5 +1126,31 @@ test "a month's count is read or refused, in any capitals, and report never mind
     // Two headings that are exactly the same are refused in any file.
     report = run_command("report t.csv s.csv --price 1")
     expect report == if Set.of(headings).size == headings.size { plain_report } else { outcome }
+  })
+}
+
+test "revise says what's approved but not replaced, once there's nothing to ask approval for"
+    with scenarios {
+  with_tool(() => {
+    write_inputs(
+      [
+        "thanks,pt,\"Obrigado \{name} ❤\u{fe0f} A sua encomenda sai hoje da nossa loja da Rua Augusta, em Lisboa.\",200",
+        `floor,pt,"Obrigado {name}, a sua encomenda sai hoje para o {floor}º andar da Rua Augusta, em Lisboa.",100`,
+        "both,pt,\"Obrigado \{name} ❤\u{fe0f} A sua encomenda sai amanhã da nossa loja da Rua Augusta, em Lisboa.\",10",
+      ],
+      [],
+      ["pt,❤,<3", "pt,\u{fe0f},", "pt,º,o"],
+    )
+
+    write_rows("s.csv", "sample,language,name,floor", ["ana,,Ana,3"])
+    expect run_command(revise_command) == printed([
+      "thanks (pt): sent 200, parts 400 → 400, saves 0.000",
+      "  approved but not replaced: ❤ (U+2764) U+FE0F, plain letters would save 9.000 more",
+      "floor (pt): sent 100, parts 200 → 200, saves 0.000",
+      "  approved but not replaced: º, plain letters would save 4.500 more",
+      "both (pt): sent 10, parts 20 → 20, saves 0.000",
+      "  no approval for ã, plain letters would save 0.450 more",
+      "total: sent 310, parts 620 → 620, saves 0.000",
+    ])
   })
 }
