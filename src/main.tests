@@ -1154,3 +1154,84 @@ test "revise says what's approved but not replaced, once there's nothing to ask 
     ])
   })
 }
+
+// `shown` is empty for the characters of the basic alphabet.
+table Glyph | char: Char | plain: Str | shown: Str {
+  letter    | 'j'        | "j"        | ""
+  space     | ' '        | " "        | ""
+  euro      | '€'        | "€"        | ""
+  accented  | 'á'        | "a"        | "á"
+  ordinal   | 'º'        | "a"        | "º"
+  heart     | '❤'        | "a"        | "❤ (U+2764)"
+  selector  | '\u{fe0f}' | ""         | "U+FE0F"
+}
+
+type Glyphs = List<Glyph> where it.size <= 12
+
+// A blank one would be refused for a letter.
+type Replacement = List<Glyph> where it.size <= 3 and it.any(glyph => glyph is not :space)
+
+fn text_of(glyphs: [Glyph]) -> Text { glyphs.map(glyph => "{glyph.char}").join("") }
+
+fn glyphs_of(text: Str) -> List<Glyph> {
+  text.chars.map(char => Glyph.all.first_where(glyph => glyph.char == char) else panic("unknown"))
+}
+
+// The line that's due for the template that was written, by packing each sample's message.
+fn plain_letters_line(names: [Text], approved: [Glyph]) -> Text? {
+  tiny = Limits { basic: Sizes { single: 9, multi: 7 }, unicode: Sizes { single: 4, multi: 3 } }
+  carrier = Carrier { alphabet: Alphabet.load(), limits: tiny }
+  written = inputs.templates(read_file("new.csv") else panic("it wasn't written"))[0].template
+  var saving = 0, forcing = List<Glyph>()
+  for name in names {
+    message = written.fill(Map.of_pairs([("name", name)]))
+    var plain = ""
+    for piece in message.pieces {
+      if piece.origin is not :wording {
+        plain.add(piece.text)
+        continue
+      }
+
+      for glyph in glyphs_of(piece.text) {
+        plain.add(glyph.plain)
+        if not glyph.shown.is_empty() { forcing.push_unique(glyph) }
+      }
+    }
+
+    saving += carrier.count_parts(message.text()) - carrier.count_parts(plain)
+  }
+
+  if saving <= 0 { return none }
+  to_ask = forcing.filter(glyph => not approved.has(glyph))
+  (label, listed) = if to_ask.is_empty() {
+    ("approved but not replaced:", forcing)
+  } else {
+    ("no approval for", to_ask)
+  }
+
+  "  {label} {listed.map(glyph => glyph.shown).join(" ")}, plain letters would save {saving}.00 more"
+}
+
+// The second choice approves all that could be asked for.
+test "whenever plain letters would lower the sum, one line says so, whatever is approved" (
+  before: Glyphs,
+  after: Glyphs,
+  name: Glyphs,
+  drawn: Glyphs,
+  replacements: [Replacement; 7],
+) with scenarios {
+  names = ["Ana", text_of(name)]
+  everything = Glyph.all.filter(glyph => not glyph.shown.is_empty())
+  approved = each(everything.filter(glyph => drawn.has(glyph)), everything)
+  with_tool(() => {
+    write_inputs(
+      ["t,pt,{text_of(before)} \{name}{text_of(after)},"],
+      names.map(value => "s,,{value}"),
+      approved.map(glyph => ",{glyph.char},{text_of(replacements[Int(glyph)])}"),
+    )
+
+    command = "revise t.csv s.csv --price 1 --approved a.csv --out new.csv {tiny_limits}"
+    lines = run_command(command).stdout.lines().filter(line => line.contains("plain letters"))
+    expect lines.size <= 1 and lines.first() == plain_letters_line(names, approved)
+  })
+}
