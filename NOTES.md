@@ -24,6 +24,7 @@
 11. No edit changes a customer's details, a code, a link or marked text, or joins anything to one.
 12. `revise` never replaces a file, and never leaves part of one. A refused run writes nothing.
 13. A word or a phrase is never replaced inside a longer word.
+14. Whenever plain letters in the edited wording would lower a template's sum, `revise` says so.
 
 ## Other rules
 - The basic alphabet is GSM 03.38 with its extension table, and no shift tables.
@@ -108,7 +109,8 @@
 - "No approval" lists the edited wording's characters that force Unicode and aren't by themselves an
   approved `from`, in the order that they first appear. That includes any that the edit brought in.
   The line is there if plain letters for all that force Unicode, listed or not, would lower the sum,
-  even if the month's saving is then 0.
+  even if the month's saving is then 0. If it has nothing to list, "approved but not replaced" takes
+  its place, and lists all that force Unicode in the same order.
 - A new template keeps all that isn't replaced as it was typed, and doubles a brace that's brought in.
 - `--out` changes only the edited cells, which get quotes if they now need them. It's written even if
   there's no edit, and before anything is printed. Anything of that name, even a folder or a broken

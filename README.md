@@ -82,6 +82,11 @@ That prints [example/revise.txt](example/revise.txt), with the month's largest s
   is refused.
 - A line such as `no approval for õ, plain letters would save 14.985 more` names the characters to
   ask approval for.
+- If they're all approved, and plain letters would still save, the line is instead
+  `approved but not replaced: º, plain letters would save 4.500 more`. The usual reasons are:
+  - An emoji of several characters, such as ❤️, has to be approved as one `from`.
+  - No letter may be joined to a detail, as `º` → `o` would do in `{floor}º andar`.
+  - A longer replacement, such as `…` → `...`, may save nothing.
 - `--out` writes the templates with their edits, and keeps the rest of the file as it was. It refuses
   a file that exists, and never leaves part of one.
 - If over ten approved substitutions occur in a template, the search may miss the best set. It does
@@ -201,5 +206,7 @@ These hold for a suggestion from `report`, and for an edit from `revise` with an
 - That a new template keeps its placeholders and marks as they were typed, that `--out` keeps the
   rest of the file, and that `report` on that file gives the same sum. The write is tried with a full
   or failing disk, a kill and a power cut.
-- For `revise`, reading `monthly`, the order, the total, the samples' counts and the "no approval" line.
+- For `revise`, reading `monthly`, the order, the total and the samples' counts.
+- That `revise` says so whenever plain letters would lower the sum, by "no approval" or by "approved
+  but not replaced". The line is compared with packing the messages of the written file.
 - The causes, the costs in money, and all that's printed. The table is compared with a plain count.

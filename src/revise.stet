@@ -9,10 +9,11 @@ pub fn render(revisions: [Revision], price: Price) -> Text {
     output.add("{display.label(revision.template)} ({display.label(revision.language)}): ")
     output.add("{heading(revision.month, price)}\n")
     if revision.change is some(change) { output.add(describe(change)) }
-    if revision.unapproved is some(unapproved) {
-      characters = unapproved.characters.map(display.character).join(" ")
-      saving = cost(price, revision.month.after - unapproved.parts)
-      output.add("  no approval for {characters}, plain letters would save {saving} more\n")
+    if revision.plain_letters is some(plain) {
+      label = if plain.are_approved { "approved but not replaced:" } else { "no approval for" }
+      characters = plain.characters.map(display.character).join(" ")
+      saving = cost(price, revision.month.after - plain.parts)
+      output.add("  {label} {characters}, plain letters would save {saving} more\n")
     }
   }
 

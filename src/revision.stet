@@ -25,16 +25,17 @@ pub data Edit {
 // The messages of a month, and their parts before and after any edit.
 pub data Month { sent: Int, before: Int, after: Int }
 
-// The characters to ask approval for. `parts` are the month's, with plain letters for all of the
-// wording's characters that force Unicode.
-pub data Unapproved { characters: List<Char>, parts: Int }
+// `parts` are the month's, with plain letters for all of the wording's characters that force
+// Unicode. `characters` are those of them to ask approval for, or all of them if they're all
+// approved.
+pub data PlainLetters { characters: List<Char>, are_approved: Bool, parts: Int }
 
 pub data Revision {
   template: Text,
   language: Text,
   month: Month,
   change: Edit?,
-  unapproved: Unapproved?,
+  plain_letters: PlainLetters?,
 }
 
 pub fn revise(
@@ -100,15 +101,15 @@ pub fn revise(
   }
 
   wording = (change?.template else entry.template).blank()
-  characters = without_approval(carrier.alphabet, approved, wording)
   plain_sum = audience.total_parts(with_plain_wording(carrier.alphabet, wording))
-  unapproved = if plain_sum < sum and not characters.is_empty() {
-    Unapproved { characters, parts: parts_in_month(sent, plain_sum, suited.size) }
+  plain_letters = if plain_sum < sum {
+    parts = parts_in_month(sent, plain_sum, suited.size)
+    PlainLetters.of(forcing_unicode(carrier.alphabet, wording), approved, parts)
   } else {
     none
   }
 
-  Revision { template: entry.name, language: entry.language, month, change, unapproved }
+  Revision { template: entry.name, language: entry.language, month, change, plain_letters }
 }
 
 // To the nearest whole, with halves going up.
@@ -161,8 +162,8 @@ fn measure(
   Edit { substitutions, template, sum: after.sum(), cheaper, unchanged, dearer }
 }
 
-// The wording's characters that force Unicode and aren't a pattern by themselves, each once.
-fn without_approval(alphabet: Alphabet, approved: [Substitution], message: Message) -> List<Char> {
+// The wording's characters that force Unicode, each once.
+fn forcing_unicode(alphabet: Alphabet, message: Message) -> List<Char> {
   var outside = Set<Char>()
   for piece in message.pieces {
     if piece.origin is :wording {
@@ -170,8 +171,15 @@ fn without_approval(alphabet: Alphabet, approved: [Substitution], message: Messa
     }
   }
 
+  outside.keys()
+}
+
+// A character is approved if it's a pattern by itself.
+fn PlainLetters.of(forcing: [Char], approved: [Substitution], parts: Int) -> PlainLetters {
   patterns: Set<Text> = Set.of(approved.map(substitution => substitution.from))
-  outside.keys().filter(char => not patterns.has("{char}"))
+  to_ask = forcing.filter(char => not patterns.has("{char}"))
+  are_approved = to_ask.is_empty()
+  PlainLetters { characters: if are_approved { forcing } else { to_ask }, are_approved, parts }
 }
 
 fn with_plain_wording(alphabet: Alphabet, message: Message) -> Message {

@@ -35,8 +35,9 @@ test "a template that the samples can't fill is refused" {
 
 // Two of the four samples have names that need Unicode.
 fn asked_for(text: Str, approved: Str) -> Text {
-  unapproved = revised("t,pt,\{name} {text},", approved).unapproved else return "nothing"
-  "{unapproved.characters.map(char => "{char}").join("")}: {unapproved.parts}"
+  plain = revised("t,pt,\{name} {text},", approved).plain_letters else return "nothing"
+  label = if plain.are_approved { "approved " } else { "" }
+  "{label}{plain.characters.map(char => "{char}").join("")}: {plain.parts}"
 }
 
 test "each character that forces Unicode and has no approval is asked for once, in order" {
@@ -44,10 +45,13 @@ test "each character that forces Unicode and has no approval is asked for once, 
   expect asked_for("õ á ã não " + dots(70), "pt,á,a\nfr,õ,o\n,não,nao") == "õã: 6"
 }
 
-test "nothing is asked for if plain letters wouldn't lower the sum, or all have an approval" {
+test "nothing is asked for if plain letters wouldn't lower the sum" {
   expect asked_for("õ", "") == "nothing"
   expect asked_for(`õ {=ã} ` + dots(70), "") == "nothing"
-  expect asked_for("õ " + dots(70), ",õ,ô") == "nothing"
+}
+
+test "if all the characters have an approval, they're all listed as approved" {
+  expect asked_for("õ " + dots(70), ",õ,ô") == "approved õ: 6"
 }
 
 test "what's asked for is in the wording after the edit" {
