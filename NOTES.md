@@ -1,11 +1,7 @@
 # Notes
 
 ## Open questions
-- **Is a whole word worth an extra paid part?** The ticket "Cut between words" can clash with rule 3,
-  which it doesn't name. With `--basic-single 12 --basic-multi 10`, `Your ref LX-20417 ok` fits in two
-  parts, but takes three if it's cut between words. We keep rule 3, so such a message is cut wherever
-  a part is full, here inside `LX-20417`. Paying for the part would mean changing rule 3, and either
-  `report` and `revise` would have to count it too, or they'd show less than is paid.
+None.
 
 ## Rules that must always hold
 1. Joining the parts gives back the exact message.
@@ -34,6 +30,7 @@
   basic alphabet, and a substitution for "ã" doesn't match it. `split` counts a byte order mark too.
 - `split` cuts between words, unless that takes more parts than the message needs (rule 3). Then the
   whole message is cut wherever a part is full. So its count is always that of `report` and `revise`.
+  A whole word is never worth an extra paid part, even if it's a reference.
 - For `split`, only the plain space, the line feed and the carriage return end a word, so a tab doesn't.
   Each goes in by itself, so a cut may fall between a carriage return and its line feed.
 - A word is too long for a part of its own if its units are over the limit for a longer message's
