@@ -57,6 +57,13 @@ write("t.csv", ["template,language,text", "long,pt," + "já " * 67_000])
 write("s.csv", ["sample,language", "only,"])
 assert run(*report)[-1].split() == ["total", "1", "3000", "150.00", "150.00", "65.70"]
 
+# Finding a word's ends stays quick among 200,000 near matches with no space, and through 20,000 flags.
+# Only the word between the flags is whole, and the message is one unit over the limit.
+run_on, flags = "sim’" * 200_000, "🇵🇹" * 20_000
+write("t.csv", ["template,language,text", f"signs,pt,{run_on} {flags}sim{flags}"])
+write("a.csv", ["language,from,to", ",sim,s"])
+assert f'      "{run_on} {flags}s{flags}"' in run(*report, "--unicode-single", "960003")
+
 # The search's worst case. Room for half a € is wasted in each part, so every one of the 2^26 sets
 # looks as if it might save the third part, and none does. The search has to give up by itself.
 letters = "abcdefghijklmnopqrstuvwxyz"
