@@ -192,9 +192,9 @@ These hold for a suggestion from `report`, and for an edit from `revise` with an
   kinds, and generated links are looked for in the suggestions.
 - That the characters which are allowed beside a name never become part of it. Every one is tried.
 - That text attached to marked text is treated as it is beside a placeholder.
-- Matching and replacing in the wording, that nothing is replaced inside a longer word, and that the
-  rest of it is kept. Phrases are compared with a model on lists of words, and with one on letters,
-  signs, spaces and placeholders. Every emoji is tried beside a word.
+- Matching and replacing in the wording, that the rest of it is kept, and that no word or phrase is
+  replaced inside a longer word. Phrases are compared with a model on lists of words, and with one on
+  letters, signs, spaces and placeholders. Each emoji character but the digits is tried beside a word.
 - That the best saving is found when it takes several substitutions, and that none of those listed
   is spare. The search is compared with trying every set of letters, words and phrases, under small
   limits, and among many substitutions that make no difference. It can miss a saving if over ten

@@ -52,7 +52,8 @@ pub fn word_ends_before(text: Str, is_edge: Bool) -> Bool {
   (after.next_char()?.is_space() else is_edge) and unicode.graphemes(between).all(is_sign)
 }
 
-// Stopping at a letter keeps a long text with no spaces from being read again at each match.
+// Stopping at a letter keeps a long text with no spaces from being read again at each match. Only
+// what follows ℹ shows whether it's a letter or an emoji.
 fn may_be_in_sign(char: Char) -> Bool { not char.is_space() and (not is_base(char) or char == 'ℹ') }
 
 fn is_sign(grapheme: Str) -> Bool {
