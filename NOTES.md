@@ -7,20 +7,18 @@ None.
 1. Joining the parts gives back the exact message.
 2. A character that takes two units is never split between parts.
 3. No part is over its size limit, and we never count more parts than the message needs.
-4. A suggestion never touches a customer's name, a reference code, a link, an address or marked text,
-   and never joins anything to one.
-5. A suggestion uses only approved substitutions, and really saves a part.
+4. No suggestion or edit changes a customer's details, a reference code, a link, an address or marked
+   text, or joins anything to one.
+5. A suggestion or an edit uses only the substitutions that are approved for its template's language.
+   A suggestion always saves a part, and an edit always lowers the sum of its samples' parts.
 6. Characters are classified by the old C module, and by nothing else.
 7. Marking text never changes the message that's sent, its units or its parts.
 8. Every sample is either in the report or counted in a warning, so long as there's a template.
 9. A new template, filled for any customer, is the old message with just the listed substitutions. So
    `report` on the written file gives exactly the sum that `revise` counted.
-10. An edit always lowers the sum of its samples' parts, and uses only substitutions approved for its
-    language.
-11. No edit changes a customer's details, a code, a link or marked text, or joins anything to one.
-12. `revise` never replaces a file, and never leaves part of one. A refused run writes nothing.
-13. A word or a phrase is never replaced inside a longer word.
-14. Whenever plain letters in the edited wording would lower a template's sum, `revise` says so.
+10. `revise` never replaces a file, and never leaves part of one. A refused run writes nothing.
+11. A word or a phrase is never replaced inside a longer word.
+12. Whenever plain letters in the edited wording would lower a template's sum, `revise` says so.
 
 ## Other rules
 - The basic alphabet is GSM 03.38 with its extension table, and no shift tables.
