@@ -1235,3 +1235,139 @@ test "whenever plain letters would lower the sum, one line says so, whatever is 
     expect lines.size <= 1 and lines.first() == plain_letters_line(names, approved)
   })
 }
+
+test "split cuts a reference at the standard limits, where keeping it whole would cost a part"
+    with scenarios {
+  with_tool(() => {
+    first = "Olá João, já pode levantar a sua encomenda com a referência LX-2041"
+    second = "7 na loja do Chiado, de segunda a sexta, das nove às dezanove."
+    expect run_command("split", input: first + second) == printed([
+      "2 parts, 129 Unicode units (old estimate: 2 parts)",
+      "1 [67] \"{first}\"",
+      "2 [62] \"{second}\"",
+    ])
+  })
+}
+
+test "a two-unit character in a long word moves whole to the next part" with scenarios {
+  with_tool(() => {
+    expect_split("--basic-single 6 --basic-multi 5", "abcd€efgh", [
+      "3 parts, 10 basic units (old estimate: 2 parts)",
+      `1 [4] "abcd"`,
+      `2 [5] "€efg"`,
+      `3 [1] "h"`,
+    ])
+  })
+}
+
+test "two monthly columns refuse revise but not report, and a bad approval is reported first"
+    with scenarios {
+  with_tool(() => {
+    write_rows("t.csv", "\u{feff}template;language;text;Monthly;monthly", [
+      "pickup;pt;{pickup_text};9000;9000",
+    ])
+    write_rows("s.csv", "sample,language,name", ["ana,,Ana"])
+    write_rows("a.csv", "language,from,to", ["pt,á,a", "pt,í,i"])
+    expect run_command(revise_command)
+      == refused(`t.csv:1: there's more than one column named "monthly"`)
+
+    expect run_command("report t.csv s.csv --price 0.045 --approved a.csv") == printed([
+      "pickup (pt)",
+      "  ana: 2 parts, 80 Unicode units, 0.090",
+      "    1 part with plain letters for á í in the wording",
+      `    save 1 part (0.045) with "á" → "a", "í" → "i"`,
+      `      "Ola Ana, a sua encomenda ja esta disponivel para levantamento na loja do Chiado."`,
+      "",
+      "template  language  messages  parts  old estimate   cost  if substituted",
+      "pickup    pt               1      2         0.090  0.090           0.045",
+      "total                      1      2         0.090  0.090           0.045",
+    ])
+
+    write_rows("a.csv", "language,from,to", ["pt,í,i", "pt,á,"])
+    expect run_command(revise_command)
+      == refused(`a.csv:3: "to" is blank, which would delete the letter á`)
+  })
+}
+
+test "revise reports the first template's mistake, and in one template the monthly count's"
+    with scenarios {
+  with_tool(() => {
+    write_inputs(["a,en,Hi,1", "b,pt,Olá,x"], ["ana,pt,Ana"], [])
+    expect run_command(revise_command) == refused(`t.csv:2: no sample suits the language "en"`)
+
+    write_inputs(["a,en,Hi,x"], ["ana,pt,Ana"], [])
+    expect run_command(revise_command)
+      == refused(`t.csv:2: "monthly" must be only digits, and at most 1000000000`)
+  })
+}
+
+test "a word goes on into a name or the letter ℹ, but not into the emoji ℹ" with scenarios {
+  with_tool(() => {
+    notice = `Importante: {name}, a sua encomenda sai hoje da nossa loja da Rua Augusta.`
+    write_inputs(
+      [
+        `owner,en,"Good news: {name}’s parcel has left our shop today, and arrives on Monday.",`,
+        "info,pt,\"ℹ\u{fe0f}{notice}\",",
+        "letter,pt,\"ℹ{notice}\",",
+      ],
+      ["ana,,Ana"],
+      ["en,s parcel,s box", "pt,Importante,Aviso"],
+    )
+
+    expect run_command(revise_command) == printed([
+      "info (pt): sent 1, parts 2 → 1, saves 0.045",
+      `  "Importante" → "Aviso"`,
+      `  "ℹ\ufe0fAviso: {name}, a sua encomenda sai hoje da nossa loja da Rua Augusta."`,
+      "  samples: 1 cheaper, 0 unchanged, 0 dearer",
+      "owner (en): sent 1, parts 2 → 2, saves 0.000",
+      "  no approval for ’ (U+2019), plain letters would save 0.045 more",
+      "letter (pt): sent 1, parts 2 → 2, saves 0.000",
+      "  no approval for ℹ (U+2139), plain letters would save 0.045 more",
+      "total: sent 3, parts 6 → 5, saves 0.045",
+    ])
+  })
+}
+
+test "a template may be emptied if it has a name, and otherwise its emoji isn't replaced"
+    with scenarios {
+  with_tool(() => {
+    emoji = "😀".repeat(40)
+    write_inputs([",,{emoji},", "smiles,pt,{emoji},"], ["ana,,Ana"], [",😀,"])
+    expect run_command(revise_command) == printed([
+      "smiles (pt): sent 1, parts 2 → 1, saves 0.045",
+      `  "😀" → ""`,
+      `  ""`,
+      "  samples: 1 cheaper, 0 unchanged, 0 dearer",
+      " (): sent 1, parts 2 → 2, saves 0.000",
+      "  approved but not replaced: 😀 (U+1F600), plain letters would save 0.045 more",
+      "total: sent 2, parts 4 → 3, saves 0.045",
+    ])
+  })
+}
+
+test "a separate accent can be dropped, but no letter is joined to a detail" with scenarios {
+  with_tool(() => {
+    write_rows("t.csv", "template,language,text", [
+      "apart,pt,\"Ola\u{301} \{name}, a sua encomenda sai hoje da nossa loja da Rua Augusta, em Lisboa.\"",
+      `joined,pt,"Bom dia {name}, a sua encomenda sai hoje da nossa loja para o {floor}º andar, em Lisboa."`,
+    ])
+    write_rows("s.csv", "sample,language,name,floor", ["ana,,Ana,3"])
+    write_rows("a.csv", "language,from,to", ["pt,\u{301},", "pt,º,o"])
+    expect run_command("report t.csv s.csv --price 0.045 --approved a.csv") == printed([
+      "apart (pt)",
+      "  ana: 2 parts, 75 Unicode units, 0.090",
+      "    1 part with plain letters for U+0301 in the wording",
+      `    save 1 part (0.045) with "\u0301" → ""`,
+      `      "Ola Ana, a sua encomenda sai hoje da nossa loja da Rua Augusta, em Lisboa."`,
+      "",
+      "joined (pt)",
+      "  ana: 2 parts, 79 Unicode units, 0.090",
+      "    1 part with plain letters for º in the wording",
+      "",
+      "template  language  messages  parts  old estimate   cost  if substituted",
+      "apart     pt               1      2         0.090  0.090           0.045",
+      "joined    pt               1      2         0.090  0.090           0.090",
+      "total                      2      4         0.180  0.180           0.135",
+    ])
+  })
+}
