@@ -9,10 +9,10 @@ import ./inputs { Approval, BadInput, Entry, Sample }
 import ./limits { Limit, Limits, Sizes }
 import ./packing { Carrier }
 import ./price { Price }
-import ./report
-import ./revise
+import ./report_output
+import ./revise_output
 import ./revision { Revision }
-import ./split
+import ./split_output
 
 // Counts the paid parts of text messages.
 data Options {
@@ -70,7 +70,7 @@ fn load<T: Owned>(file: cli.File, parse: fn(Str) -> List<T> fails BadInput) -> L
 
 fn run_split(carrier: Carrier) -> Text {
   message = io.read_stdin().into_text() else fail Refusal { message: "the message isn't UTF-8" }
-  split.describe(carrier, message)
+  split_output.describe(carrier, message)
 }
 
 // `templates_text` is the file that the entries were read from.
@@ -97,7 +97,7 @@ fn run_report(carrier: Carrier, options: ReportOptions) -> Text {
     fail refusal(options.templates, e)
   }
 
-  output = report.render(audits, options.price)
+  output = report_output.render(audits, options.price)
   warn_of_left_out(options.samples, files)
   output
 }
@@ -111,7 +111,7 @@ fn run_revise(carrier: Carrier, options: ReportOptions, out: Path?) -> Text {
     fail refusal(options.templates, e)
   }
 
-  output = revise.render(revisions, options.price)
+  output = revise_output.render(revisions, options.price)
   if out is some(path) { write_new(path, files.revised_text(revisions)) }
   warn_of_left_out(options.samples, files)
   output
