@@ -10,8 +10,8 @@ import ./limits { Limit, Limits, Sizes }
 import ./packing { Carrier }
 import ./price { Price }
 import ./report_output
+import ./revise { Revision, revise }
 import ./revise_output
-import ./revision { Revision }
 import ./split_output
 
 // Counts the paid parts of text messages.
@@ -105,9 +105,9 @@ fn run_report(carrier: Carrier, options: ReportOptions) -> Text {
 fn run_revise(carrier: Carrier, options: ReportOptions, out: Path?) -> Text {
   files = Files.load(options)
   inputs.check_monthly_column(files.templates_text) catch e { fail refusal(options.templates, e) }
-  revisions = files.entries.map(entry => {
-    revision.revise(carrier, entry, files.samples, files.approvals)
-  }) catch e {
+  revisions = files.entries.map(
+    entry => revise(carrier, entry, files.samples, files.approvals)
+  ) catch e {
     fail refusal(options.templates, e)
   }
 

@@ -1,7 +1,7 @@
 // The output of the revise command.
 import ./display
 import ./price { Price, cost }
-import ./revision { Edit, Month, Revision }
+import ./revise { Edit, Month, Revision }
 
 pub fn render(revisions: [Revision], price: Price) -> Text {
   var output = ""
