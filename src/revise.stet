@@ -6,6 +6,7 @@ import ./causes { with_plain_letters }
 import ./choice { best_set }
 import ./inputs { Approval, Entry, Sample }
 import ./message { Message, Piece }
+import ./month { Month, Scale, is_rounded }
 import ./packing { Carrier }
 import ./reading { keeps_surroundings }
 import ./substitution { Substitution }
@@ -21,9 +22,6 @@ pub data Edit {
   unchanged: Int,
   dearer: Int,
 }
-
-// The messages of a month, and their parts before and after any edit.
-pub data Month { sent: Int, before: Int, after: Int }
 
 // `parts` are the month's, with plain letters for all of the wording's characters that force
 // Unicode. `characters` are those of them to ask approval for, or all of them if they're all
@@ -93,28 +91,19 @@ pub fn revise(
   change = measure(carrier, entry, proposed, suited, before)
   sum = change?.sum else before.sum()
 
-  sent = monthly else suited.size
-  month = Month {
-    sent,
-    before: parts_in_month(sent, before.sum(), suited.size),
-    after: parts_in_month(sent, sum, suited.size),
-  }
+  scale = Scale { sent: monthly else suited.size, samples: suited.size }
+  month = scale.month(before.sum(), sum)
 
   wording = (change?.template else entry.template).blank()
   plain_sum = audience.total_parts(with_plain_wording(carrier.alphabet, wording))
   plain_letters = if plain_sum < sum {
-    parts = parts_in_month(sent, plain_sum, suited.size)
+    parts = scale.parts_in_month(plain_sum)
     PlainLetters.of(forcing_unicode(carrier.alphabet, wording), approved, parts)
   } else {
     none
   }
 
   Revision { template: entry.name, language: entry.language, month, change, plain_letters }
-}
-
-// To the nearest whole, with halves going up.
-spec fn is_rounded(whole: Int, numerator: Int, denominator: Int) -> Bool {
-  (2 * whole - 1) * denominator <= 2 * numerator < (2 * whole + 1) * denominator
 }
 
 fn parts_of(carrier: Carrier, template: Template, samples: [Sample]) -> List<Size> {
@@ -189,20 +178,4 @@ fn with_plain_wording(alphabet: Alphabet, message: Message) -> Message {
   })
 
   Message { pieces }
-}
-
-fn parts_in_month(sent: Int, sum: Int, samples: Int) -> Int {
-  claim if sent >= 0 and sum >= 0 and samples > 0 { is_rounded(result, sent * sum, samples) }
-
-  sent.mul_div(sum, samples, :half_up)
-    else panic("there's a sample, and no message has billions of parts")
-}
-
-test parts_in_month {
-  500, 4, 3                            => 667
-  500, 5, 3                            => 833
-  3, 3, 2                              => 5
-  1, 5, 2                              => 3
-  0, 2, 1                              => 0
-  1_000_000_000, 20_000_000_001, 2_000 => 10_000_000_000_500_000
 }

@@ -1,7 +1,8 @@
 // The output of the revise command.
 import ./display
+import ./month { Month }
 import ./price { Price, cost }
-import ./revise { Edit, Month, Revision }
+import ./revise { Edit, Revision }
 
 pub fn render(revisions: [Revision], price: Price) -> Text {
   var output = ""
