@@ -1,13 +1,11 @@
 // Revises one template for all of its samples, and works out what that saves in a month.
-import ./alphabet { Alphabet }
 import ./audience { Audience }
 import ./audit { approved_for, covers, is_approved, message_for, samples_for }
-import ./causes { with_plain_letters }
 import ./choice { best_set }
 import ./inputs { Approval, Entry, Sample }
-import ./message { Message, Piece }
 import ./month { Month, Scale, is_rounded }
 import ./packing { Carrier }
+import ./plain_letters { PlainLetters }
 import ./reading { keeps_surroundings }
 import ./substitution { Substitution }
 import ./template { Template }
@@ -22,11 +20,6 @@ pub data Edit {
   unchanged: Int,
   dearer: Int,
 }
-
-// `parts` are the month's, with plain letters for all of the wording's characters that force
-// Unicode. `characters` are those of them to ask approval for, or all of them if they're all
-// approved.
-pub data PlainLetters { characters: List<Char>, are_approved: Bool, parts: Int }
 
 pub data Revision {
   template: Text,
@@ -92,18 +85,14 @@ pub fn revise(
   sum = change?.sum else before.sum()
 
   scale = Scale { sent: monthly else suited.size, samples: suited.size }
-  month = scale.month(before.sum(), sum)
-
-  wording = (change?.template else entry.template).blank()
-  plain_sum = audience.total_parts(with_plain_wording(carrier.alphabet, wording))
-  plain_letters = if plain_sum < sum {
-    parts = scale.parts_in_month(plain_sum)
-    PlainLetters.of(forcing_unicode(carrier.alphabet, wording), approved, parts)
-  } else {
-    none
+  blank = (change?.template else entry.template).blank()
+  Revision {
+    template: entry.name,
+    language: entry.language,
+    month: scale.month(before.sum(), sum),
+    plain_letters: plain_letters.find(audience, approved, blank, sum, scale),
+    change,
   }
-
-  Revision { template: entry.name, language: entry.language, month, change, plain_letters }
 }
 
 fn parts_of(carrier: Carrier, template: Template, samples: [Sample]) -> List<Size> {
@@ -149,33 +138,4 @@ fn measure(
   }
 
   Edit { substitutions, template, sum: after.sum(), cheaper, unchanged, dearer }
-}
-
-// The wording's characters that force Unicode, each once.
-fn forcing_unicode(alphabet: Alphabet, message: Message) -> List<Char> {
-  var outside = Set<Char>()
-  for piece in message.pieces {
-    if piece.origin is :wording {
-      outside.extend(piece.text.chars.filter(char => alphabet.class(char) is :outside))
-    }
-  }
-
-  outside.keys()
-}
-
-// A character is approved if it's a pattern by itself.
-fn PlainLetters.of(forcing: [Char], approved: [Substitution], parts: Int) -> PlainLetters {
-  patterns: Set<Text> = Set.of(approved.map(substitution => substitution.from))
-  to_ask = forcing.filter(char => not patterns.has("{char}"))
-  are_approved = to_ask.is_empty()
-  PlainLetters { characters: if are_approved { forcing } else { to_ask }, are_approved, parts }
-}
-
-fn with_plain_wording(alphabet: Alphabet, message: Message) -> Message {
-  pieces = message.pieces.map(piece => {
-    if piece.origin is not :wording { return piece }
-    Piece { origin: :wording, text: with_plain_letters(alphabet, piece.text, [:outside]) }
-  })
-
-  Message { pieces }
 }

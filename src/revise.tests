@@ -36,8 +36,12 @@ test "a template that the samples can't fill is refused" {
 // Two of the four samples have names that need Unicode.
 fn asked_for(text: Str, approved: Str) -> Text {
   plain = revised("t,pt,\{name} {text},", approved).plain_letters else return "nothing"
-  label = if plain.are_approved { "approved " } else { "" }
-  "{label}{plain.characters.map(char => "{char}").join("")}: {plain.parts}"
+  (label, chars) = match plain.obstacle {
+    :no_approval(to_ask) => ("", to_ask)
+    :not_replaced(forcing) => ("approved ", forcing)
+  }
+
+  "{label}{chars.map(char => "{char}").join("")}: {plain.parts}"
 }
 
 test "each character that forces Unicode and has no approval is asked for once, in order" {

@@ -1,6 +1,7 @@
 // The output of the revise command.
 import ./display
 import ./month { Month }
+import ./plain_letters { Obstacle }
 import ./price { Price, cost }
 import ./revise { Edit, Revision }
 
@@ -11,10 +12,8 @@ pub fn render(revisions: [Revision], price: Price) -> Text {
     output.add("{heading(revision.month, price)}\n")
     if revision.change is some(change) { output.add(describe(change)) }
     if revision.plain_letters is some(plain) {
-      label = if plain.are_approved { "approved but not replaced:" } else { "no approval for" }
-      characters = plain.characters.map(display.character).join(" ")
       saving = cost(price, revision.month.after - plain.parts)
-      output.add("  {label} {characters}, plain letters would save {saving} more\n")
+      output.add("  {explain(plain.obstacle)}, plain letters would save {saving} more\n")
     }
   }
 
@@ -39,6 +38,15 @@ fn describe(change: Edit) -> Text {
     + "  samples: {change.cheaper.with_commas()} cheaper, {change.unchanged.with_commas()} unchanged,"
     + " {change.dearer.with_commas()} dearer\n"
 }
+
+fn explain(obstacle: Obstacle) -> Text {
+  match obstacle {
+    :no_approval(chars) => "no approval for {listed(chars)}"
+    :not_replaced(chars) => "approved but not replaced: {listed(chars)}"
+  }
+}
+
+fn listed(chars: [Char]) -> Text { chars.map(display.character).join(" ") }
 
 fn add_up(revisions: [Revision]) -> Month {
   Month {
