@@ -14,7 +14,7 @@ pub data Entry {
   language: Text,
   template: Template,
   monthly_cell: Text,
-  has_only_text: Bool,  // whether the row's other cells are all empty
+  cells: Map<Text, Text>,
 }
 
 pub data Sample { line: Size, name: Text, language: Text, values: Map<Text, Text> }
@@ -24,6 +24,12 @@ pub data BadInput { line: Size, reason: Text }
 
 // Whether a sample or an approval for this language applies to the template.
 pub fn Entry.is_in(self, language: Str) -> Bool { language.is_empty() or language == @language }
+
+// A blank row is skipped when a file is read, so a file with this template in the entry's row would
+// lose the entry.
+pub fn Entry.would_be_skipped_with(self, template: Template) -> Bool {
+  @cells.all((column, cell) => column == "text" or cell.is_empty()) and template.source().is_empty()
+}
 
 const max_monthly = 1_000_000_000
 
@@ -49,7 +55,7 @@ pub fn templates(text: Str) -> List<Entry> {
       language: row.language(),
       template,
       monthly_cell: row.monthly_cell(),
-      has_only_text: row.cells.all((column, cell) => column == "text" or cell.is_empty()),
+      cells: row.cells,
     }
   })
 }

@@ -80,11 +80,10 @@ pub fn revise(
 
   approved = approved_for(entry, approvals)
   before = parts_of(carrier, entry.template, suited)
-  proposed = best_set(audience, approved, entry.template.blank())
-  change = measure(carrier, entry, proposed, suited, before)
-  sum = change?.sum else before.sum()
+  change = choose_edit(audience, entry, approved, suited, before)
 
   scale = Scale { sent: monthly else suited.size, samples: suited.size }
+  sum = change?.sum else before.sum()
   blank = (change?.template else entry.template).blank()
   Revision {
     template: entry.name,
@@ -95,35 +94,30 @@ pub fn revise(
   }
 }
 
-fn parts_of(carrier: Carrier, template: Template, samples: [Sample]) -> List<Size> {
-  claim result.size == samples.size and every i, sample in samples {
-    if template.fill(sample.values) returns message {
-      result[i] == carrier.count_parts(message.text())
-    }
-  }
-
-  samples.map(sample => {
-    message = template.fill(sample.values) catch _ { panic("each sample has filled it already") }
-    carrier.count_parts(message.text())
-  })
-}
-
-// The search only proposes. This packs each sample's message, and returns none unless the sum is
-// lower.
-fn measure(
-  carrier: Carrier,
+// The search only proposes an edit. It's taken if packing each sample's message shows a lower sum,
+// and if it can be written to the file. `before` has the samples' parts with no edit.
+fn choose_edit(
+  audience: Audience,
   entry: Entry,
-  take substitutions: List<Substitution>,
+  approved: [Substitution],
   samples: [Sample],
   before: [Size],
 ) -> Edit? {
-  template = entry.template.reworded(substitutions)
+  proposed = best_set(audience, approved, entry.template.blank())
+  change = measure(audience.carrier, entry.template, proposed, samples, before)
+  if change.sum >= before.sum() or entry.would_be_skipped_with(change.template) { return none }
+  change
+}
+
+fn measure(
+  carrier: Carrier,
+  original: Template,
+  take substitutions: List<Substitution>,
+  samples: [Sample],
+  before: [Size],
+) -> Edit {
+  template = original.reworded(substitutions)
   after = parts_of(carrier, template, samples)
-  if after.sum() >= before.sum() { return none }
-
-  // A blank row is skipped, so the written file would lose this template.
-  if entry.has_only_text and template.source().is_empty() { return none }
-
   var cheaper = 0, unchanged = 0, dearer = 0
   for index, parts in after {
     invariant cheaper + unchanged + dearer == index
@@ -138,4 +132,17 @@ fn measure(
   }
 
   Edit { substitutions, template, sum: after.sum(), cheaper, unchanged, dearer }
+}
+
+fn parts_of(carrier: Carrier, template: Template, samples: [Sample]) -> List<Size> {
+  claim result.size == samples.size and every i, sample in samples {
+    if template.fill(sample.values) returns message {
+      result[i] == carrier.count_parts(message.text())
+    }
+  }
+
+  samples.map(sample => {
+    message = template.fill(sample.values) catch _ { panic("each sample has filled it already") }
+    carrier.count_parts(message.text())
+  })
 }
