@@ -1,9 +1,9 @@
 // Explains a message's extra parts, by packing it again without each thing that might be to blame.
 import ./alphabet { Alphabet, Class }
+import ./characters { clings }
 import ./display
 import ./message { Message, Origin }
 import ./packing { Carrier }
-import ./words { clings }
 
 // Each cause has the number of parts that the message would take without it.
 pub type Cause =

@@ -2,8 +2,8 @@
 import json
 import unicode
 import ./alphabet { Encoding }
+import ./characters { clings, last_common_latin }
 import ./substitution { Substitution }
-import ./words { clings, last_plain_letter }
 
 // Writes text as a JSON string, so that each of its characters can be seen, and a control character
 // can't act on the terminal.
@@ -37,7 +37,7 @@ pub fn label(name: Str) -> Text {
 pub fn character(char: Char) -> Text {
   code = "U+{Int(char).hex(4).upper_ascii()}"
   is_letter = unicode.is_letter(char)
-  if is_letter and char <= last_plain_letter { return "{char}" }
+  if is_letter and char <= last_common_latin { return "{char}" }
   if is_letter or unicode.is_punctuation_or_symbol(char) { "{char} ({code})" } else { code }
 }
 

@@ -1,9 +1,9 @@
 // Reads the CSV files of templates, samples and approved substitutions, and rewrites the first.
 import csv
 import unicode
+import ./characters { is_letter, is_mark, last_common_latin }
 import ./substitution { Pattern, Substitution }
 import ./template { Template }
-import ./words { is_one_plain_letter }
 
 // A language is kept in lower case. In a sample or an approval, an empty one stands for every
 // language.
@@ -99,14 +99,20 @@ pub fn approvals(text: Str) -> List<Approval> {
   rows(text, ["language", "from", "to"]).map(row => {
     from = Pattern.of(row.cell("from")) else fail row.error("\"from\" is empty")
     to = row.cell("to")
-
-    // Such a row is unfinished, and would take the letter out of every word.
-    if is_one_plain_letter(from) and to.is_blank() {
+    if is_unfinished(from, to) {
       fail row.error("\"to\" is blank, which would delete the letter {from}")
     }
 
     Approval { language: row.language(), substitution: Substitution { from, to } }
   })
+}
+
+// A row with one common Latin letter, any separate accents and no replacement would take that
+// letter out of every word.
+fn is_unfinished(from: Str, to: Str) -> Bool {
+  var accents = from
+  letter = accents.next_char() else return false
+  is_letter(letter) and letter <= last_common_latin and accents.chars.all(is_mark) and to.is_blank()
 }
 
 // `number` is the row's in a spreadsheet, where a cell's line breaks don't count.

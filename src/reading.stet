@@ -1,8 +1,8 @@
 // A name or a code can keep its bytes and still read differently, if the wording around it gives it
 // an accent or another letter, or turns its direction around.
 import unicode
+import ./characters { is_word_char }
 import ./message { Message }
-import ./words { is_word_char }
 
 pub fn reads_the_same(before: Message, after: Message) -> Bool {
   require after.pieces.size == before.pieces.size

@@ -1,7 +1,8 @@
 // Applies substitutions to a message's wording.
 import unicode
+import ./characters { clings }
 import ./message { Message, Piece }
-import ./words { clings, is_word_grapheme, word_ends_before, word_starts_after }
+import ./word_ends { can_end_before, can_start_after }
 
 pub type Pattern = Text where not it.is_empty()
 pub data Substitution { from: Pattern, to: Text }
@@ -123,8 +124,6 @@ fn is_whole(pattern: Str, wording: Wording, at: Int) -> Bool {
   }
 
   if length == 1 { return true }
-  first = unicode.first_graphemes(pattern, 1)
-  last = pattern[unicode.grapheme_start(pattern, pattern.size - 1)..]
-  (not is_word_grapheme(first) or word_starts_after(text[..at], wording.is_first))
-    and (not is_word_grapheme(last) or word_ends_before(text[at + pattern.size..], wording.is_last))
+  can_start_after(pattern, text[..at], wording.is_first)
+    and can_end_before(pattern, text[at + pattern.size..], wording.is_last)
 }

@@ -2,10 +2,10 @@
 // stand for single braces.
 part proofs/parsing, proofs/rewriting
 
+import ./codes as words
 import ./message { Message, Origin, Piece, joined }
 import ./reading { keeps_surroundings }
 import ./substitution { Substitution, apply, keeps_details }
-import ./words
 
 pub table SyntaxError | message: Str {
   unclosed            | "a \{ isn't closed (write \{\{ for a brace)"
