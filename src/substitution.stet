@@ -105,25 +105,30 @@ pub fn longest_match(
   substitutions[try longest]
 }
 
-// A pattern never matches a letter without its accent, or one emoji inside another. Otherwise one
-// character matches anywhere, even an accent by itself or half of a CR LF. Where a longer pattern
-// has a letter or a digit at an end, the word has to end there too.
 pub inline fn matches_at(pattern: Str, wording: Wording, at: Int) -> Bool {
   // Most patterns fail at the first byte, which is much quicker to compare.
   wording.text[at] == pattern[0]
     and wording.text[at..].starts_with(pattern)
-    and is_whole(pattern, wording, at)
+    and (is_whole(pattern, wording, at) or can_be_picked_out(pattern))
 }
 
+// A letter isn't whole without its accent, nor one emoji inside another. One whole character
+// matches anywhere. Where a longer pattern has a letter or a digit at an end, the word has to end
+// there too.
 fn is_whole(pattern: Str, wording: Wording, at: Int) -> Bool {
   text = wording.text
   length = unicode.grapheme_count(pattern)
-  if unicode.grapheme_start(text, at) != at
-      or unicode.first_graphemes(text[at..], length) != pattern {
-    return pattern.char_list() is [char] and (clings(char) or char is '\r' | '\n')
-  }
-
+  if unicode.grapheme_start(text, at) != at { return false }
+  if unicode.first_graphemes(text[at..], length) != pattern { return false }
   if length == 1 { return true }
+
   can_start_after(pattern, text[..at], wording.is_first)
     and can_end_before(pattern, text[at + pattern.size..], wording.is_last)
+}
+
+// A separate accent, a joiner or half of a CR LF is seen as part of another character. It can be
+// replaced all the same, by a pattern that has nothing else.
+fn can_be_picked_out(pattern: Str) -> Bool {
+  var rest = pattern
+  rest.next_char() is some(char) and rest.is_empty() and (clings(char) or char is '\r' | '\n')
 }
