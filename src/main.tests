@@ -1,24 +1,14 @@
 // These tests run the real main, and the real C module, on a simulated machine.
-import server/scenarios { CommandResult, main_host, read_file, run_command, write_file }
-
-const templates = """
-  template,language,text
-  ready,pt,"Olá \{name}, já está"
-  ready,en,"Hi \{name}, it's ready"
-  """
-
-const samples = """
-  sample,language,name
-  ana,,Ana
-  joao,,João
-  rui,pt,Rui A.😀!
-  """
-
-fn with_tool(scene: fn()) {
-  scenarios.run(main, autostart: false, files: [("t.csv", templates), ("s.csv", samples)], scene)
+import server/scenarios { CommandResult, main_host, read_file, run_command }
+import ./end_to_end/tool {
+  Inputs, expect_usage_error, options_for, printed, refused, report_command, revise_command,
+  tiny_limits, with_monthly, with_tool, write_inputs,
 }
 
-fn printed(lines: [Str]) -> CommandResult { CommandResult { stdout: lines.join("\n") + "\n" } }
+const ready = Inputs {
+  templates: [`ready,pt,"Olá {name}, já está"`, `ready,en,"Hi {name}, it's ready"`],
+  samples: ["ana,,Ana", "joao,,João", "rui,pt,Rui A.😀!"],
+}
 
 test "split shows each part, with its units" with scenarios {
   with_tool(() => {
@@ -128,16 +118,10 @@ test "split cuts a word rather than take a part more than report counts" with sc
       `2 [10] "X-20417 ok"`,
     ])
 
-    write_inputs(["ref,en,Your ref LX-20417 ok,"], ["ana,,Ana"], [])
+    write_inputs(Inputs { templates: ["ref,en,Your ref LX-20417 ok"] })
     expect run_command("report t.csv s.csv --price 1 {limits}").stdout
       .contains("ana: 2 parts, 20 basic units")
   })
-}
-
-fn expect_usage_error(arguments: Str, message: Str) {
-  outcome = run_command(arguments)
-  expect outcome.exit_code == 2 and outcome.stdout == ""
-  expect outcome.stderr.contains(message)
 }
 
 test "limits that make no sense are refused" with scenarios {
@@ -159,6 +143,7 @@ const small_limits = "--basic-single 20 --basic-multi 18 --unicode-single 12 --u
 
 test "report compares the cost of every template with every sample that suits it" with scenarios {
   with_tool(() => {
+    write_inputs(ready)
     expect run_command("report t.csv s.csv --price 0.045 {small_limits}") == printed([
       "ready (pt)",
       "  ana: 2 parts, 16 Unicode units, 0.090",
@@ -184,12 +169,12 @@ test "report compares the cost of every template with every sample that suits it
 
 test "report suggests only what's approved for the template's language" with scenarios {
   with_tool(() => {
-    write_file(
-      "t.csv",
-      "template,language,text\nready,pt,Olá \{name} está\nready,es,Olá \{name} está",
-    )
-    write_file("s.csv", "sample,language,name\nana,,Anita\nbras,pt,Sá Sá")
-    write_file("a.csv", "language,from,to\npt,á,a\n,ã,a")
+    write_inputs(Inputs {
+      templates: [`ready,pt,Olá {name} está`, `ready,es,Olá {name} está`],
+      samples: ["ana,,Anita", "bras,pt,Sá Sá"],
+      approved: ["pt,á,a", ",ã,a"],
+    })
+
     expect run_command("report t.csv s.csv --price 0.05 --approved a.csv {small_limits}")
       == printed([
         "ready (pt)",
@@ -217,27 +202,26 @@ test "report suggests only what's approved for the template's language" with sce
 
 test "a suggestion shows which invisible characters to replace" with scenarios {
   with_tool(() => {
-    write_file("t.csv", "template,language,text\nhi,fr,Oui\u{a0}! Non\u{202f}! Bon\u{200b}")
-    write_file("a.csv", "language,from,to\n,\u{a0}, \n,\u{202f}, \n,\u{200b},")
+    write_inputs(Inputs {
+      templates: ["hi,fr,Oui\u{a0}! Non\u{202f}! Bon\u{200b}"],
+      approved: [",\u{a0}, ", ",\u{202f}, ", ",\u{200b},"],
+    })
+
     output = run_command("report t.csv s.csv --price 1 --approved a.csv {small_limits}").stdout
     expect output.contains(`with "\u200b" → "", "\u00a0" → " ", "\u202f" → " "`)
   })
 }
 
-fn refused(message: Str) -> CommandResult {
-  CommandResult { exit_code: 2, stderr: "parts: {message}\n" }
-}
-
 test "report names the file and the line of a mistake" with scenarios {
   with_tool(() => {
     command = "report t.csv s.csv --price 1"
-    write_file("s.csv", "sample,language,nome\nana,,Ana")
+    write_inputs(Inputs { ..ready, sample_columns: "sample,language,nome" })
     expect run_command(command) == refused(`t.csv:2: the samples have no column for {name}`)
 
-    write_file("s.csv", "sample,language,name\nana,pt,Ana")
+    write_inputs(Inputs { ..ready, samples: ["ana,pt,Ana"] })
     expect run_command(command) == refused(`t.csv:3: no sample suits the language "en"`)
 
-    write_file("s.csv", "name\nAna")
+    write_inputs(Inputs { ..ready, sample_columns: "name", samples: ["Ana"] })
     expect run_command(command) == refused(`s.csv:1: there's no column named "sample"`)
 
     expect run_command("report x.csv s.csv --price 1") == refused(`"x.csv": no such file or folder`)
@@ -246,6 +230,7 @@ test "report names the file and the line of a mistake" with scenarios {
 
 test "a price that makes no sense is refused" with scenarios {
   with_tool(() => {
+    write_inputs(ready)
     expect_usage_error("report t.csv s.csv", "--price")
     expect_usage_error("report t.csv s.csv --price -1", "can't be negative")
     expect_usage_error("report t.csv s.csv --price 0.0000001", "--price")
@@ -294,15 +279,13 @@ test "the table of costs agrees with a plain count" (
 
   expected.push("total {cost_row(overall[0], overall[1], overall[2])}")
   with_tool(() => {
-    write_rows("t.csv", "template,language,text", drawn_templates.map(((language, length)) => {
-      "t,{language.code},á{".".repeat(length)} \{name}"
-    }))
-
-    write_rows("s.csv", "sample,language,name", all_samples.map(((language, length)) => {
-      "s,{language.code},{"n".repeat(length)}"
-    }))
-
-    write_rows("a.csv", "language,from,to", approved_for.map(language => "{language.code},á,a"))
+    write_inputs(Inputs {
+      templates: drawn_templates.map(((language, length)) => {
+        "t,{language.code},á{".".repeat(length)} \{name}"
+      }),
+      samples: all_samples.map(((language, length)) => "s,{language.code},{"n".repeat(length)}"),
+      approved: approved_for.map(language => "{language.code},á,a"),
+    })
 
     output = run_command("report t.csv s.csv --price 3 --approved a.csv").stdout
     expect output.lines().last_items(expected.size).map(squeezed)
@@ -314,29 +297,22 @@ fn cost_row(messages: Int, parts: Int, suggested: Int) -> Text {
   "{messages} {parts} {3 * parts}.00 {3 * parts}.00 {3 * suggested}.00"
 }
 
-fn write_rows(file: Str, header: Str, rows: [Text]) {
-  write_file(file, "{header}\n{rows.join("\n")}")
-}
-
 fn squeezed(line: Str) -> Text { line.words().list().join(" ") }
 
-const plain_letters: List<Text> = ["pt,á,a", "pt,ã,a", "pt,ç,c", "pt,õ,o", "pt,Ã,A"]
-
-fn report_for_ana(template_rows: [Text], approved: [Text] = plain_letters) -> CommandResult {
-  write_rows("t.csv", "template,language,text", template_rows)
-  write_rows("s.csv", "sample,language,name", ["ana,,Ana Silva"])
-  write_rows("a.csv", "language,from,to", approved)
-  run_command("report t.csv s.csv --price 0.045 --approved a.csv")
-}
+const accents: List<Text> = ["pt,á,a", "pt,ã,a", "pt,ç,c", "pt,õ,o", "pt,Ã,A"]
 
 test "a link isn't changed to save a part, and the wording around one is" with scenarios {
   with_tool(() => {
-    outcome = report_for_ana([
-      `return,pt,"Olá {name}, para devolver a sua encomenda visite loja.pt/devolução, ou passe na loja do Chiado."`,
-      `swap,pt,"Olá {name}, para trocar a sua encomenda visite loja.pt/trocas, ou passe amanhã na loja do Chiado."`,
-    ])
+    write_inputs(Inputs {
+      templates: [
+        `return,pt,"Olá {name}, para devolver a sua encomenda visite loja.pt/devolução, ou passe na loja do Chiado."`,
+        `swap,pt,"Olá {name}, para trocar a sua encomenda visite loja.pt/trocas, ou passe amanhã na loja do Chiado."`,
+      ],
+      samples: ["ana,,Ana Silva"],
+      approved: accents,
+    })
 
-    expect outcome == printed([
+    expect run_command(report_command) == printed([
       "return (pt)",
       "  ana: 2 parts, 98 Unicode units, 0.090",
       "    1 part with plain letters for á in the wording; ç ã in a code in the template",
@@ -358,13 +334,17 @@ test "a link isn't changed to save a part, and the wording around one is" with s
 test "an address and a link in capitals are codes, and a missing space makes no link"
     with scenarios {
   with_tool(() => {
-    outcome = report_for_ana([
-      `mail,pt,"Olá {name}, se tiver perguntas sobre a sua encomenda escreva para apoio@promoção.pt."`,
-      `caps,pt,"Olá {name}, veja todos os descontos desta semana em LOJA.PT/AÇÃO e poupe dez por cento."`,
-      `typo,pt,"Olá {name}, a sua encomenda saiu hoje do nosso centro e chega amanhã.Obrigado pela compra."`,
-    ])
+    write_inputs(Inputs {
+      templates: [
+        `mail,pt,"Olá {name}, se tiver perguntas sobre a sua encomenda escreva para apoio@promoção.pt."`,
+        `caps,pt,"Olá {name}, veja todos os descontos desta semana em LOJA.PT/AÇÃO e poupe dez por cento."`,
+        `typo,pt,"Olá {name}, a sua encomenda saiu hoje do nosso centro e chega amanhã.Obrigado pela compra."`,
+      ],
+      samples: ["ana,,Ana Silva"],
+      approved: accents,
+    })
 
-    expect outcome == printed([
+    expect run_command(report_command) == printed([
       "mail (pt)",
       "  ana: 2 parts, 87 Unicode units, 0.090",
       "    1 part with plain letters for á in the wording; ç ã in a code in the template",
@@ -390,12 +370,16 @@ test "an address and a link in capitals are codes, and a missing space makes no 
 
 test "a marked coupon isn't changed, and other capitals are wording" with scenarios {
   with_tool(() => {
-    outcome = report_for_ana([
-      `coupon,pt,"Olá {name}, use o cupão {=VERÃO} na loja do Chiado e receba dez por cento de desconto."`,
-      `notice,pt,ATENÇÃO {name}: use o cupão {=SOL 25} na loja do Chiado e receba dez por cento de desconto.`,
-    ])
+    write_inputs(Inputs {
+      templates: [
+        `coupon,pt,"Olá {name}, use o cupão {=VERÃO} na loja do Chiado e receba dez por cento de desconto."`,
+        `notice,pt,ATENÇÃO {name}: use o cupão {=SOL 25} na loja do Chiado e receba dez por cento de desconto.`,
+      ],
+      samples: ["ana,,Ana Silva"],
+      approved: accents,
+    })
 
-    expect outcome == printed([
+    expect run_command(report_command) == printed([
       "coupon (pt)",
       "  ana: 2 parts, 86 Unicode units, 0.090",
       "    1 part with plain letters for á ã in the wording; Ã in a code in the template",
@@ -416,12 +400,15 @@ test "a marked coupon isn't changed, and other capitals are wording" with scenar
 
 test "marked text is a code, and isn't among the customer's details" with scenarios {
   with_tool(() => {
-    outcome = report_for_ana(
-      [`signed,pt,"Olá {name}, por favor ligue-nos. Cumprimentos, {=Conceição Simões}, Chiado"`],
-      plain_letters + ["pt,por favor,pf", "pt,Conceição,C."],
-    )
+    write_inputs(Inputs {
+      templates: [
+        `signed,pt,"Olá {name}, por favor ligue-nos. Cumprimentos, {=Conceição Simões}, Chiado"`,
+      ],
+      samples: ["ana,,Ana Silva"],
+      approved: accents + ["pt,por favor,pf", "pt,Conceição,C."],
+    })
 
-    expect outcome == printed([
+    expect run_command(report_command) == printed([
       "signed (pt)",
       "  ana: 2 parts, 74 Unicode units, 0.090",
       "    1 part with plain letters for á in the wording; ç ã õ in a code in the template",
@@ -439,18 +426,19 @@ test "marked text is a code, and isn't among the customer's details" with scenar
 test "marked text that's empty or only spaces is refused" with scenarios {
   with_tool(() => {
     for blank in [`{=}`, `{= }`, "\{=\u{a0} }"] {
-      expect report_for_ana([`ok,pt,Olá {name}`, "empty,pt,Use o cupão {blank} hoje"])
-        == refused(`t.csv:3: there's no text between {= and }`)
+      write_inputs(Inputs { templates: [`ok,pt,Olá {name}`, "empty,pt,Use o cupão {blank} hoje"] })
+      expect run_command(report_command) == refused(`t.csv:3: there's no text between {= and }`)
     }
   })
 }
 
 test "samples in a language with no template are counted in a warning" with scenarios {
   with_tool(() => {
-    write_rows("t.csv", "template,language,text", [`hello,pt,Bom dia {name}`])
-    write_rows("s.csv", "sample,language,name", [
-      "ana,pt,Ana Silva", "rui,ptt,Rui Costa", "eva,,Eva Lopes", "bia,PTT,Bia Reis",
-    ])
+    write_inputs(Inputs {
+      templates: [`hello,pt,Bom dia {name}`],
+      samples: ["ana,pt,Ana Silva", "rui,ptt,Rui Costa", "eva,,Eva Lopes", "bia,PTT,Bia Reis"],
+    })
+
     report = printed([
       "hello (pt)",
       "  ana: 1 part, 17 basic units, 0.045",
@@ -476,14 +464,14 @@ test "every sample is either in the report or counted in a warning" (
   template_languages = [first_template] + other_templates
   languages = drawn_samples + [Language.unstated]
   with_tool(() => {
-    write_rows(
-      "t.csv",
-      "template,language,text",
-      template_languages.map(language => "t,{language.code},Oi"),
-    )
     var rows = List<Text>()
     for index, language in languages { rows.push("{index + 2},{language.code}") }
-    write_rows("s.csv", "sample,language", rows)
+    write_inputs(Inputs {
+      templates: template_languages.map(language => "t,{language.code},Oi"),
+      sample_columns: "sample,language",
+      samples: rows,
+    })
+
     outcome = run_command("report t.csv s.csv --price 1")
 
     var warnings = "", accounted_for = 0
@@ -510,14 +498,17 @@ test "every sample is either in the report or counted in a warning" (
 test "each warning is one line, and they come in the order of the file" with scenarios {
   with_tool(() => {
     long = "x".repeat(2000)
-    write_rows("s.csv", "sample,language,name", [
-      "a,zz,\"Ana\nSilva\"",
-      "b,,Bia",
-      "",
-      "c,\"p\n\"\"t\",Rui",
-      "d, ZZ ,Eva",
-      "e,{long},Ivo",
-    ])
+    write_inputs(Inputs {
+      templates: ready.templates,
+      samples: [
+        "a,zz,\"Ana\nSilva\"",
+        "b,,Bia",
+        "",
+        "c,\"p\n\"\"t\",Rui",
+        "d, ZZ ,Eva",
+        "e,{long},Ivo",
+      ],
+    })
 
     expect run_command("report t.csv s.csv --price 1").stderr
       == printed([
@@ -530,7 +521,7 @@ test "each warning is one line, and they come in the order of the file" with sce
 
 test "with no template at all, only the samples that have a language get a warning" with scenarios {
   with_tool(() => {
-    write_file("t.csv", "template,language,text")
+    write_inputs(Inputs { ..ready, templates: [] })
     outcome = run_command("report t.csv s.csv --price 1")
     expect outcome.exit_code == 0
     expect outcome.stderr == "parts: s.csv:4: no template in \"pt\", samples left out: 1\n"
@@ -539,11 +530,11 @@ test "with no template at all, only the samples that have a language get a warni
 
 test "a run that's refused gets no warning" with scenarios {
   with_tool(() => {
-    write_file("s.csv", "sample,language,name\nana,,Ana\nrui,ptt,Rui")
+    write_inputs(Inputs { ..ready, samples: ["ana,,Ana", "rui,ptt,Rui"] })
     expect run_command("report t.csv s.csv --price 9000000000000")
       == refused("--price is too large to add up")
 
-    write_file("s.csv", "sample,language,name\nana,pt,Ana\nrui,enn,Rui")
+    write_inputs(Inputs { ..ready, samples: ["ana,pt,Ana", "rui,enn,Rui"] })
     expect run_command("report t.csv s.csv --price 1")
       == refused(`t.csv:3: no sample suits the language "en"`)
   })
@@ -551,11 +542,15 @@ test "a run that's refused gets no warning" with scenarios {
 
 test "a letter that looks like one of ours is blamed with its code" with scenarios {
   with_tool(() => {
-    outcome = report_for_ana([
-      "ready,en,\"Hello \{name}, your p\u{430}rcel is ready and waiting for you at our Chiado shop until the end of the week.\"",
-    ])
+    write_inputs(Inputs {
+      templates: [
+        "ready,en,\"Hello \{name}, your p\u{430}rcel is ready and waiting for you at our Chiado shop until the end of the week.\"",
+      ],
+      samples: ["ana,,Ana Silva"],
+      approved: accents,
+    })
 
-    expect outcome == printed([
+    expect run_command(report_command) == printed([
       "ready (en)",
       "  ana: 2 parts, 103 Unicode units, 0.090",
       "    1 part with plain letters for \u{430} (U+0430) in the wording",
@@ -567,26 +562,19 @@ test "a letter that looks like one of ours is blamed with its code" with scenari
   })
 }
 
-const revise_command = "revise t.csv s.csv --price 0.045 --approved a.csv"
-
-fn write_inputs(template_rows: [Text], sample_rows: [Text], approved: [Text]) {
-  write_rows("t.csv", "template,language,text,monthly", template_rows)
-  write_rows("s.csv", "sample,language,name", sample_rows)
-  write_rows("a.csv", "language,from,to", approved)
-}
-
 test "revise puts the month's largest saving first, and edits a template that isn't sent"
     with scenarios {
   with_tool(() => {
-    write_inputs(
-      [
+    write_inputs(Inputs {
+      template_columns: with_monthly,
+      templates: [
         `call,pt,"Olá {name}, por favor ligue para o nosso centro de apoio até sexta.",40`,
         `paused,pt,"Olá {name}, a loja do Chiado fecha para obras e volta a abrir na segunda-feira.",0`,
         `shipped,pt,"Olá {name}, a sua encomenda já saiu do nosso centro e chega dentro de dois dias.",3`,
       ],
-      ["ana,,Ana Maria Silva Pereira Lopes", "joao,pt,João Conceição"],
-      ["pt,á,a", "pt,ã,a", "pt,ç,c", "pt,í,i", "pt,por favor,pf"],
-    )
+      samples: ["ana,,Ana Maria Silva Pereira Lopes", "joao,pt,João Conceição"],
+      approved: ["pt,á,a", "pt,ã,a", "pt,ç,c", "pt,í,i", "pt,por favor,pf"],
+    })
 
     expect run_command(revise_command) == printed([
       "call (pt): sent 40, parts 80 → 40, saves 1.800",
@@ -608,18 +596,20 @@ test "revise puts the month's largest saving first, and edits a template that is
 
 test "an edit may make a sample dearer, and there's none that only breaks even" with scenarios {
   with_tool(() => {
-    write_rows("t.csv", "template,language,text", [
-      `wait,pt,"{name}, a sua encomenda vai a caminho, falta mesmo muito pouco…"`,
-      `soon,en,"{name}, your order is on its way and will be with you very soon…"`,
-    ])
-    write_rows("s.csv", "sample,language,name", [
-      "ana,pt,Ana Maria Silva",
-      "rui,pt,Rui Manuel Costa",
-      "joao,pt,João Luís Sá",
-      "mary,en,Mary Ann Smith",
-      "zoe,en,Zoë Lawrence",
-    ])
-    write_rows("a.csv", "language,from,to", [",…,..."])
+    write_inputs(Inputs {
+      templates: [
+        `wait,pt,"{name}, a sua encomenda vai a caminho, falta mesmo muito pouco…"`,
+        `soon,en,"{name}, your order is on its way and will be with you very soon…"`,
+      ],
+      samples: [
+        "ana,pt,Ana Maria Silva",
+        "rui,pt,Rui Manuel Costa",
+        "joao,pt,João Luís Sá",
+        "mary,en,Mary Ann Smith",
+        "zoe,en,Zoë Lawrence",
+      ],
+      approved: [",…,..."],
+    })
 
     expect run_command(revise_command) == printed([
       "wait (pt): sent 3, parts 5 → 4, saves 0.045",
@@ -636,17 +626,17 @@ test "an edit may make a sample dearer, and there's none that only breaks even" 
 test "revise takes the earlier of two rows that do as well, and has report's limits and warnings"
     with scenarios {
   with_tool(() => {
-    write_inputs(
-      [`thanks,pt,"{name}, por favor confirme. Muito obrigado",`],
-      ["ana,,Ana Silva", "bia,ptt,Bia"],
-      [
+    write_inputs(Inputs {
+      templates: [`thanks,pt,"{name}, por favor confirme. Muito obrigado"`],
+      samples: ["ana,,Ana Silva", "bia,ptt,Bia"],
+      approved: [
         "pt,Muito obrigado,Mto obrigado",
         "pt,confirme,confirma",
         "en,por favor,p",
         "pt,obrigado,obg",
         "pt,por favor,pf",
       ],
-    )
+    })
 
     output = printed([
       "thanks (pt): sent 1, parts 2 → 1, saves 0.045",
@@ -665,7 +655,12 @@ test "revise takes the earlier of two rows that do as well, and has report's lim
 test "revise refuses a monthly count that isn't plain digits, and report ignores it"
     with scenarios {
   with_tool(() => {
-    write_inputs([`ok,pt,Olá {name},12000`, `bad,pt,Olá {name},12.000`], ["ana,,Ana Silva"], [])
+    write_inputs(Inputs {
+      template_columns: with_monthly,
+      templates: [`ok,pt,Olá {name},12000`, `bad,pt,Olá {name},12.000`],
+      samples: ["ana,,Ana Silva"],
+    })
+
     expect run_command("revise t.csv s.csv --price 0.045")
       == refused(`t.csv:3: "monthly" must be only digits, and at most 1000000000`)
 
@@ -676,11 +671,22 @@ test "revise refuses a monthly count that isn't plain digits, and report ignores
 test "revise refuses what report does, with no warning" with scenarios {
   with_tool(() => {
     row = each(`t,pt,Olá {nome},`, `t,en,Hi,`, `t,pt,Olá {name,`, `t,pt,Olá`)
-    write_inputs([row], ["ana,pt,Ana", "rui,ptt,Rui"], [])
+    write_inputs(Inputs {
+      template_columns: with_monthly,
+      templates: [row],
+      samples: ["ana,pt,Ana", "rui,ptt,Rui"],
+    })
+
     outcome = run_command(revise_command)
     expect outcome.exit_code == 2 and outcome == run_command("report t.csv s.csv --price 1")
 
-    write_inputs(["t,pt,á{".".repeat(70)},1000000000"], ["ana,pt,Ana", "rui,ptt,Rui"], [",á,a"])
+    write_inputs(Inputs {
+      template_columns: with_monthly,
+      templates: ["t,pt,á{".".repeat(70)},1000000000"],
+      samples: ["ana,pt,Ana", "rui,ptt,Rui"],
+      approved: [",á,a"],
+    })
+
     expect run_command("revise t.csv s.csv --price 10000 --approved a.csv")
       == refused("--price is too large to add up")
   })
@@ -690,7 +696,12 @@ test "equal savings stay in the file's order, and at a price of 0 they're all eq
     with scenarios {
   with_tool(() => {
     text = "á" + ".".repeat(70)
-    write_inputs(["z,pt,{text},1", "b,pt,{text},2", "a,pt,{text},1"], ["ana,,Ana"], [",á,a"])
+    write_inputs(Inputs {
+      template_columns: with_monthly,
+      templates: ["z,pt,{text},1", "b,pt,{text},2", "a,pt,{text},1"],
+      approved: [",á,a"],
+    })
+
     for (price, order) in [("0.01", "bza"), ("0", "zba")] {
       lines = run_command("revise t.csv s.csv --price {price} --approved a.csv").stdout.lines()
       expect lines.filter(line => line.contains("(pt)")).map(line => line[..1]).join("") == order
@@ -700,7 +711,12 @@ test "equal savings stay in the file's order, and at a price of 0 they're all eq
 
 test "counts have commas, and money has none" with scenarios {
   with_tool(() => {
-    write_inputs(["big,pt,á{".".repeat(70)},30000"], ["ana,,Ana"], [",á,a"])
+    write_inputs(Inputs {
+      template_columns: with_monthly,
+      templates: ["big,pt,á{".".repeat(70)},30000"],
+      approved: [",á,a"],
+    })
+
     expect run_command(revise_command).stdout.lines().last()
       == "total: sent 30,000, parts 60,000 → 30,000, saves 1350.000"
   })
@@ -708,23 +724,24 @@ test "counts have commas, and money has none" with scenarios {
 
 test "with no template, revise has only its total" with scenarios {
   with_tool(() => {
-    write_inputs([], ["ana,,Ana"], [])
+    write_inputs(Inputs { template_columns: with_monthly, templates: [] })
     expect run_command(revise_command) == printed(["total: sent 0, parts 0 → 0, saves 0.000"])
   })
 }
 
 test "revise says what to ask approval for" with scenarios {
   with_tool(() => {
-    write_inputs(
-      [
+    write_inputs(Inputs {
+      template_columns: with_monthly,
+      templates: [
         `survey,pt,"Olá {name}, as suas opiniões contam muito. Responda hoje ao nosso breve inquérito.",500`,
         `ready,en,"Hello {name}, your order is ready. It’s waiting for you at our shop in the Chiado.",2000`,
         `pickup,pt,"Olá {name}, a sua encomenda já está disponível para levantamento na loja do Chiado.",9000`,
         `hello,pt,Olá {name}!,`,
       ],
-      ["ana,,Ana Silva", "joao,pt,João Conceição", "rui,pt,Rui Costa"],
-      ["pt,á,a", "pt,ã,a", "pt,ç,c", "pt,í,i", ",’,'"],
-    )
+      samples: ["ana,,Ana Silva", "joao,pt,João Conceição", "rui,pt,Rui Costa"],
+      approved: ["pt,á,a", "pt,ã,a", "pt,ç,c", "pt,í,i", ",’,'"],
+    })
 
     expect run_command(revise_command) == printed([
       "pickup (pt): sent 9,000, parts 18,000 → 12,000, saves 270.000",
@@ -745,7 +762,12 @@ test "revise says what to ask approval for" with scenarios {
 
 test "what to ask approval for comes after the edit, and is shown as blame is" with scenarios {
   with_tool(() => {
-    write_inputs(["t,pt,por favor’ já\u{a0}{".".repeat(125)},10"], ["ana,,Ana"], [",por favor,pf"])
+    write_inputs(Inputs {
+      template_columns: with_monthly,
+      templates: ["t,pt,por favor’ já\u{a0}{".".repeat(125)},10"],
+      approved: [",por favor,pf"],
+    })
+
     expect run_command(revise_command).stdout.lines()[3..] == [
       "  samples: 1 cheaper, 0 unchanged, 0 dearer",
       "  no approval for ’ (U+2019) á U+00A0, plain letters would save 0.450 more",
@@ -754,27 +776,22 @@ test "what to ask approval for comes after the edit, and is shown as blame is" w
   })
 }
 
-const coupon_templates = """
-  template;language;text;monthly
-  coupon;pt;"Olá \{ name }; use já o cupão \{=SOL 25} em loja.pt/sol \{\{só hoje}} e poupe «dez por cento».";100
-  return;pt;Olá \{name}, para devolver a sua encomenda visite loja.pt/devolução, ou passe na loja.;100
-  """
+const coupon = Inputs {
+  template_columns: "template;language;text;monthly",
+  templates: [
+    `coupon;pt;"Olá { name }; use já o cupão {=SOL 25} em loja.pt/sol {{só hoje}} e poupe «dez por cento».";100`,
+    `return;pt;Olá {name}, para devolver a sua encomenda visite loja.pt/devolução, ou passe na loja.;100`,
+  ],
+  samples: ["ana,,Ana Silva"],
+  approved: ["pt,á,a", "pt,ã,a", "pt,ç,c", "pt,í,i", "pt,ó,o", `pt,«,{`, `pt,»,}`],
+}
 
 const new_coupon =
   `Ola { name }; use ja o cupao {=SOL 25} em loja.pt/sol {{so hoje}} e poupe {{dez por cento}}.`
 
-fn write_coupon_inputs() {
-  write_inputs(
-    [],
-    ["ana,,Ana Silva"],
-    ["pt,á,a", "pt,ã,a", "pt,ç,c", "pt,í,i", "pt,ó,o", `pt,«,{`, `pt,»,}`],
-  )
-  write_file("t.csv", coupon_templates)
-}
-
 test "--out writes templates that report can use, and never replaces them" with scenarios {
   with_tool(() => {
-    write_coupon_inputs()
+    write_inputs(coupon)
     expect run_command("{revise_command} --out new.csv") == printed([
       "coupon (pt): sent 100, parts 200 → 100, saves 4.500",
       `  "á" → "a", "ã" → "a", "ó" → "o", "«" → "{", "»" → "}"`,
@@ -787,7 +804,7 @@ test "--out writes templates that report can use, and never replaces them" with 
     expect run_command("revise t.csv s.csv --price 0.045 --out new.csv")
       == refused(`"new.csv": it already exists`)
 
-    old_lines = coupon_templates.lines()
+    old_lines = coupon.templates_file().lines()
     expect read_file("new.csv") == "{old_lines[0]}\ncoupon;pt;\"{new_coupon}\";100\n{old_lines[2]}"
     expect run_command("report new.csv s.csv --price 0.045") == printed([
       "coupon (pt)",
@@ -807,23 +824,24 @@ test "--out writes templates that report can use, and never replaces them" with 
 
 test "--out copies templates that have no edit, and isn't an option of report" with scenarios {
   with_tool(() => {
+    write_inputs(coupon)
     expect run_command("revise t.csv s.csv --price 1 --out new.csv").exit_code == 0
-    expect read_file("new.csv") == templates
+    expect read_file("new.csv") == coupon.templates_file()
     expect_usage_error("report t.csv s.csv --price 1 --out other.csv", "--out")
   })
 }
 
 test "a run that's refused writes nothing" with scenarios {
   with_tool(() => {
-    write_coupon_inputs()
-    write_rows("s.csv", "sample,language,name", ["ana,,Ana Silva", "rui,ptt,Rui"])
+    inputs = Inputs { ..coupon, samples: ["ana,,Ana Silva", "rui,ptt,Rui"] }
+    write_inputs(inputs)
     expect run_command("{revise_command} --out t.csv") == refused(`"t.csv": it already exists`)
-    expect read_file("t.csv") == coupon_templates
+    expect read_file("t.csv") == coupon.templates_file()
 
     expect run_command("revise t.csv s.csv --price 9000000000000 --approved a.csv --out new.csv")
       == refused("--price is too large to add up")
 
-    write_file("t.csv", coupon_templates + "\nlast;pt;Oi;12.000")
+    write_inputs(Inputs { ..inputs, templates: coupon.templates + ["last;pt;Oi;12.000"] })
     expect run_command("{revise_command} --out new.csv").exit_code == 2
     expect read_file("new.csv") is none
   })
@@ -832,7 +850,7 @@ test "a run that's refused writes nothing" with scenarios {
 test "a failed write exits with 3 and leaves no file, but a name that's taken is still refused"
     with scenarios {
   with_tool(() => {
-    write_coupon_inputs()
+    write_inputs(coupon)
     main_host().edit_disk(disk => { disk.free_bytes = each(0, 100) })
     expect run_command("{revise_command} --out new.csv") == CommandResult {
       exit_code: 3,
@@ -849,7 +867,7 @@ test "a failed write exits with 3 and leaves no file, but a name that's taken is
 
 test "a kill, a power cut or a failing disk leaves the whole file or none" with scenarios {
   with_tool(() => {
-    write_coupon_inputs()
+    write_inputs(coupon)
     scenarios.check_all_or_nothing("{revise_command} --out new.csv")
   })
 }
@@ -879,11 +897,9 @@ fn approved_rows(rules: [(Sign, Signs)]) -> List<Text> {
   rules.map(((from, to)) => ",{quoted_cell("{from}")},{quoted_cell(spelled(to))}") + [",á,a"]
 }
 
-const tiny_limits = "--basic-single 9 --basic-multi 7 --unicode-single 4 --unicode-multi 3"
-
 // The numbers of messages and of parts in the report's last line.
 fn reported_totals(file: Str) -> (Text, Text) {
-  lines = run_command("report {file} s.csv --price 1 {tiny_limits}").stdout.lines()
+  lines = run_command("report {file} s.csv --price 1 {options_for(tiny_limits)}").stdout.lines()
   cells = lines[lines.size - 1].words().list()
   (cells[1], cells[2])
 }
@@ -894,17 +910,21 @@ test "report gives the sums that revise counted, for the old file and for the wr
   name: Signs,
 ) with scenarios {
   with_tool(() => {
-    write_inputs(
-      texts.map(text => "t,pt,{quoted_cell(text.map(fragment => fragment.typed).join(""))},"),
-      ["ana,,Ana", "other,,{quoted_cell(spelled(name))}"],
-      approved_rows(rules),
-    )
+    inputs = Inputs {
+      template_columns: with_monthly,
+      templates: texts.map(
+        text => "t,pt,{quoted_cell(text.map(fragment => fragment.typed).join(""))},"
+      ),
+      samples: ["ana,,Ana", "other,,{quoted_cell(spelled(name))}"],
+      approved: approved_rows(rules),
+    }
 
-    command = "{revise_command} --out new.csv {tiny_limits}"
+    write_inputs(inputs)
+    command = "{revise_command} --out new.csv {options_for(tiny_limits)}"
     finished = rules.filter(((from, to)) => from is not 'á' | 'j' or to.any(sign => sign != ' '))
     if finished != rules {
       expect run_command(command).exit_code == 2 and read_file("new.csv") is none
-      write_rows("a.csv", "language,from,to", approved_rows(finished))
+      write_inputs(Inputs { ..inputs, approved: approved_rows(finished) })
     }
 
     output = run_command(command).stdout.lines()
@@ -920,7 +940,12 @@ test "report gives the sums that revise counted, for the old file and for the wr
 test "an edit never leaves a row blank, since report would skip it" with scenarios {
   with_tool(() => {
     emoji = "😀".repeat(40)
-    write_inputs([",,{emoji},", ",pt,{emoji},"], ["ana,,Ana"], [",😀,"])
+    write_inputs(Inputs {
+      template_columns: with_monthly,
+      templates: [",,{emoji},", ",pt,{emoji},"],
+      approved: [",😀,"],
+    })
+
     expect run_command("{revise_command} --out new.csv").stdout
       .contains("total: sent 2, parts 4 → 3,")
     expect read_file("new.csv") == "template,language,text,monthly\n,,{emoji},\n,pt,,"
@@ -929,15 +954,14 @@ test "an edit never leaves a row blank, since report would skip it" with scenari
 
 test "a word is matched straight after an emoji that ends in U+FE0F" with scenarios {
   with_tool(() => {
-    write_inputs(
-      [
-        "today,pt,\"⚠\u{fe0f}Importante: \{name}, a sua encomenda sai hoje da nossa loja da Rua Augusta.\",",
-        "arrow,pt,\"\{name}, a sua encomenda sai hoje da loja da Rua Augusta. ➡\u{fe0f}Importante✔\u{fe0f} Leia\",",
-        "inside,pt,\"⚠\u{fe0f}Importantes: \{name}, a sua encomenda sai hoje da nossa loja da Rua do Ouro.\",",
+    write_inputs(Inputs {
+      templates: [
+        "today,pt,\"⚠\u{fe0f}Importante: \{name}, a sua encomenda sai hoje da nossa loja da Rua Augusta.\"",
+        "arrow,pt,\"\{name}, a sua encomenda sai hoje da loja da Rua Augusta. ➡\u{fe0f}Importante✔\u{fe0f} Leia\"",
+        "inside,pt,\"⚠\u{fe0f}Importantes: \{name}, a sua encomenda sai hoje da nossa loja da Rua do Ouro.\"",
       ],
-      ["ana,,Ana"],
-      ["pt,Importante,Aviso"],
-    )
+      approved: ["pt,Importante,Aviso"],
+    })
 
     expect run_command(revise_command) == printed([
       "today (pt): sent 1, parts 2 → 1, saves 0.045",
@@ -956,20 +980,19 @@ test "a word is matched straight after an emoji that ends in U+FE0F" with scenar
 }
 
 const closed_row =
-  `closed,en,"Hi {name}, you can’t collect your parcel today, but you can call our shop.",`
+  `closed,en,"Hi {name}, you can’t collect your parcel today, but you can call our shop."`
 
 test "revise replaces a word or a phrase only where it's whole" with scenarios {
   with_tool(() => {
-    write_inputs(
-      [
+    write_inputs(Inputs {
+      templates: [
         closed_row,
-        `plain,en,"Hi {name} ★ you can't collect your parcel today, but (you can) call us now",`,
-        `ready,en,"Hello {name}, your order is ready. It’s waiting for you at our shop in the Chiado.",`,
-        `check,fr,"Bientôt, {name}: confirmez l’adresse—adresse de livraison, ou autre adresse.",`,
+        `plain,en,"Hi {name} ★ you can't collect your parcel today, but (you can) call us now"`,
+        `ready,en,"Hello {name}, your order is ready. It’s waiting for you at our shop in the Chiado."`,
+        `check,fr,"Bientôt, {name}: confirmez l’adresse—adresse de livraison, ou autre adresse."`,
       ],
-      ["ana,,Ana"],
-      ["en,you can,please", "en,’s,'s", "fr,adresse,adr"],
-    )
+      approved: ["en,you can,please", "en,’s,'s", "fr,adresse,adr"],
+    })
 
     expect run_command(revise_command) == printed([
       "closed (en): sent 1, parts 2 → 1, saves 0.045",
@@ -995,16 +1018,15 @@ test "revise replaces a word or a phrase only where it's whole" with scenarios {
 
 test "report suggests a word or a phrase only where it's whole" with scenarios {
   with_tool(() => {
-    write_inputs(
-      [
+    write_inputs(Inputs {
+      templates: [
         closed_row,
-        "today,pt,\"⚠\u{fe0f}Importante: \{name}, a sua encomenda sai hoje da nossa loja da Rua Augusta.\",",
+        "today,pt,\"⚠\u{fe0f}Importante: \{name}, a sua encomenda sai hoje da nossa loja da Rua Augusta.\"",
       ],
-      ["ana,,Ana"],
-      ["en,you can,please", "pt,Importante,Aviso"],
-    )
+      approved: ["en,you can,please", "pt,Importante,Aviso"],
+    })
 
-    expect run_command("report t.csv s.csv --price 0.045 --approved a.csv") == printed([
+    expect run_command(report_command) == printed([
       "closed (en)",
       "  ana: 2 parts, 71 Unicode units, 0.090",
       "    1 part with plain letters for ’ (U+2019) in the wording",
@@ -1033,28 +1055,27 @@ const pickup_text =
 test "a row that would delete a letter is refused, whatever its language" with scenarios {
   with_tool(() => {
     reason = `"to" is blank, which would delete the letter`
-    write_inputs(["pickup,pt,{pickup_text},"], ["ana,,Ana"], ["pt,í,i", "pt,á,"])
+    templates: List<Text> = ["pickup,pt,{pickup_text}"]
+    write_inputs(Inputs { templates, approved: ["pt,í,i", "pt,á,"] })
     expect run_command("{revise_command} --out new.csv") == refused("a.csv:3: {reason} á")
     expect read_file("new.csv") is none
 
-    write_rows("a.csv", "language,from,to", ["es,o, ", "pt,á,a", "pt,í,i"])
-    expect run_command("report t.csv s.csv --price 0.045 --approved a.csv")
-      == refused("a.csv:2: {reason} o")
+    write_inputs(Inputs { templates, approved: ["es,o, ", "pt,á,a", "pt,í,i"] })
+    expect run_command(report_command) == refused("a.csv:2: {reason} o")
   })
 }
 
 test "an empty replacement deletes an emoji, a phrase or a letter of another script"
     with scenarios {
   with_tool(() => {
-    write_inputs(
-      [
-        `smile,pt,"{name}, a sua encomenda sai hoje da nossa loja da Rua Augusta, em Lisboa. Obrigado!😀",`,
-        `call,pt,"Olá {name}, por favor ligue hoje para o nosso centro de apoio ao cliente, sim?",`,
-        `day,ru,"{name}, your order from Пермь leaves our shop today, and arrives on Monday.",`,
+    write_inputs(Inputs {
+      templates: [
+        `smile,pt,"{name}, a sua encomenda sai hoje da nossa loja da Rua Augusta, em Lisboa. Obrigado!😀"`,
+        `call,pt,"Olá {name}, por favor ligue hoje para o nosso centro de apoio ao cliente, sim?"`,
+        `day,ru,"{name}, your order from Пермь leaves our shop today, and arrives on Monday."`,
       ],
-      ["ana,,Ana"],
-      ["pt,😀,", "pt,por favor ,", "ru,П,P", "ru,е,e", "ru,р,r", "ru,м,m", "ru,ь,"],
-    )
+      approved: ["pt,😀,", "pt,por favor ,", "ru,П,P", "ru,е,e", "ru,р,r", "ru,м,m", "ru,ь,"],
+    })
 
     expect run_command(revise_command) == printed([
       "smile (pt): sent 1, parts 2 → 1, saves 0.045",
@@ -1076,9 +1097,13 @@ test "an empty replacement deletes an emoji, a phrase or a letter of another scr
 
 test "revise reads a column headed Monthly, and --out keeps the heading" with scenarios {
   with_tool(() => {
-    write_inputs([], ["ana,,Ana"], ["pt,á,a", "pt,í,i"])
     heading = "template,language,text,Monthly"
-    write_rows("t.csv", heading, ["pickup,pt,{pickup_text},9000", `hello,pt,Olá {name}!,`])
+    write_inputs(Inputs {
+      template_columns: heading,
+      templates: ["pickup,pt,{pickup_text},9000", `hello,pt,Olá {name}!,`],
+      approved: ["pt,á,a", "pt,í,i"],
+    })
+
     expect run_command("{revise_command} --out new.csv") == printed([
       "pickup (pt): sent 9,000, parts 18,000 → 9,000, saves 405.000",
       `  "á" → "a", "í" → "i"`,
@@ -1106,13 +1131,16 @@ test "a month's count is read or refused, in any capitals, and report never mind
   headings = columns.map(monthly_heading)
   with_tool(() => {
     rows: List<Text> = if has_template { ["t,pt,Olá,5"] } else { [] }
-    write_inputs([], ["ana,,Ana"], [])
-    write_rows("t.csv", "template,language,text,Monthly cost", rows)
+    other_columns = "template,language,text,Monthly cost"
+    write_inputs(Inputs { template_columns: other_columns, templates: rows })
     plain_report = run_command("report t.csv s.csv --price 1")
 
     // The blank line puts the headings on line 2.
-    heading = "\ntemplate,language,text,Monthly cost" + headings.map(name => ", {name}").join("")
-    write_rows("t.csv", heading, rows.map(row => row + ",700".repeat(headings.size)))
+    write_inputs(Inputs {
+      template_columns: "\n{other_columns}" + headings.map(name => ", {name}").join(""),
+      templates: rows.map(row => row + ",700".repeat(headings.size)),
+    })
+
     outcome = run_command("{revise_command} --out new.csv")
     if headings.size > 1 {
       expect outcome.exit_code == 2 and outcome.stderr.starts_with("parts: t.csv:2: ")
@@ -1132,17 +1160,18 @@ test "a month's count is read or refused, in any capitals, and report never mind
 test "revise says what's approved but not replaced, once there's nothing to ask approval for"
     with scenarios {
   with_tool(() => {
-    write_inputs(
-      [
+    write_inputs(Inputs {
+      template_columns: with_monthly,
+      templates: [
         "thanks,pt,\"Obrigado \{name} ❤\u{fe0f} A sua encomenda sai hoje da nossa loja da Rua Augusta, em Lisboa.\",200",
         `floor,pt,"Obrigado {name}, a sua encomenda sai hoje para o {floor}º andar da Rua Augusta, em Lisboa.",100`,
         "both,pt,\"Obrigado \{name} ❤\u{fe0f} A sua encomenda sai amanhã da nossa loja da Rua Augusta, em Lisboa.\",10",
       ],
-      [],
-      ["pt,❤,<3", "pt,\u{fe0f},", "pt,º,o"],
-    )
+      sample_columns: "sample,language,name,floor",
+      samples: ["ana,,Ana,3"],
+      approved: ["pt,❤,<3", "pt,\u{fe0f},", "pt,º,o"],
+    })
 
-    write_rows("s.csv", "sample,language,name,floor", ["ana,,Ana,3"])
     expect run_command(revise_command) == printed([
       "thanks (pt): sent 200, parts 400 → 400, saves 0.000",
       "  approved but not replaced: ❤ (U+2764) U+FE0F, plain letters would save 9.000 more",
@@ -1179,8 +1208,7 @@ fn glyphs_of(text: Str) -> List<Glyph> {
 
 // The line that's due for the template that was written, by packing each sample's message.
 fn plain_letters_line(names: [Text], approved: [Glyph]) -> Text? {
-  tiny = Limits { basic: Sizes { single: 9, multi: 7 }, unicode: Sizes { single: 4, multi: 3 } }
-  carrier = Carrier { alphabet: Alphabet.load(), limits: tiny }
+  carrier = Carrier { alphabet: Alphabet.load(), limits: tiny_limits }
   written = inputs.templates(read_file("new.csv") else panic("it wasn't written"))[0].template
   var saving = 0, forcing = List<Glyph>()
   for name in names {
@@ -1224,13 +1252,14 @@ test "whenever plain letters would lower the sum, one line says so, whatever is 
   everything = Glyph.all.filter(glyph => not glyph.shown.is_empty())
   approved = each(everything.filter(glyph => drawn.has(glyph)), everything)
   with_tool(() => {
-    write_inputs(
-      ["t,pt,{text_of(before)} \{name}{text_of(after)},"],
-      names.map(value => "s,,{value}"),
-      approved.map(glyph => ",{glyph.char},{text_of(replacements[Int(glyph)])}"),
-    )
+    write_inputs(Inputs {
+      templates: ["t,pt,{text_of(before)} \{name}{text_of(after)}"],
+      samples: names.map(value => "s,,{value}"),
+      approved: approved.map(glyph => ",{glyph.char},{text_of(replacements[Int(glyph)])}"),
+    })
 
-    command = "revise t.csv s.csv --price 1 --approved a.csv --out new.csv {tiny_limits}"
+    command =
+      "revise t.csv s.csv --price 1 --approved a.csv --out new.csv {options_for(tiny_limits)}"
     lines = run_command(command).stdout.lines().filter(line => line.contains("plain letters"))
     expect lines.size <= 1 and lines.first() == plain_letters_line(names, approved)
   })
@@ -1263,15 +1292,17 @@ test "a two-unit character in a long word moves whole to the next part" with sce
 test "two monthly columns refuse revise but not report, and a bad approval is reported first"
     with scenarios {
   with_tool(() => {
-    write_rows("t.csv", "\u{feff}template;language;text;Monthly;monthly", [
-      "pickup;pt;{pickup_text};9000;9000",
-    ])
-    write_rows("s.csv", "sample,language,name", ["ana,,Ana"])
-    write_rows("a.csv", "language,from,to", ["pt,á,a", "pt,í,i"])
+    inputs = Inputs {
+      template_columns: "\u{feff}template;language;text;Monthly;monthly",
+      templates: ["pickup;pt;{pickup_text};9000;9000"],
+      approved: ["pt,á,a", "pt,í,i"],
+    }
+
+    write_inputs(inputs)
     expect run_command(revise_command)
       == refused(`t.csv:1: there's more than one column named "monthly"`)
 
-    expect run_command("report t.csv s.csv --price 0.045 --approved a.csv") == printed([
+    expect run_command(report_command) == printed([
       "pickup (pt)",
       "  ana: 2 parts, 80 Unicode units, 0.090",
       "    1 part with plain letters for á í in the wording",
@@ -1283,7 +1314,7 @@ test "two monthly columns refuse revise but not report, and a bad approval is re
       "total                      1      2         0.090  0.090           0.045",
     ])
 
-    write_rows("a.csv", "language,from,to", ["pt,í,i", "pt,á,"])
+    write_inputs(Inputs { ..inputs, approved: ["pt,í,i", "pt,á,"] })
     expect run_command(revise_command)
       == refused(`a.csv:3: "to" is blank, which would delete the letter á`)
   })
@@ -1292,10 +1323,20 @@ test "two monthly columns refuse revise but not report, and a bad approval is re
 test "revise reports the first template's mistake, and in one template the monthly count's"
     with scenarios {
   with_tool(() => {
-    write_inputs(["a,en,Hi,1", "b,pt,Olá,x"], ["ana,pt,Ana"], [])
+    write_inputs(Inputs {
+      template_columns: with_monthly,
+      templates: ["a,en,Hi,1", "b,pt,Olá,x"],
+      samples: ["ana,pt,Ana"],
+    })
+
     expect run_command(revise_command) == refused(`t.csv:2: no sample suits the language "en"`)
 
-    write_inputs(["a,en,Hi,x"], ["ana,pt,Ana"], [])
+    write_inputs(Inputs {
+      template_columns: with_monthly,
+      templates: ["a,en,Hi,x"],
+      samples: ["ana,pt,Ana"],
+    })
+
     expect run_command(revise_command)
       == refused(`t.csv:2: "monthly" must be only digits, and at most 1000000000`)
   })
@@ -1304,15 +1345,14 @@ test "revise reports the first template's mistake, and in one template the month
 test "a word goes on into a name or the letter ℹ, but not into the emoji ℹ" with scenarios {
   with_tool(() => {
     notice = `Importante: {name}, a sua encomenda sai hoje da nossa loja da Rua Augusta.`
-    write_inputs(
-      [
-        `owner,en,"Good news: {name}’s parcel has left our shop today, and arrives on Monday.",`,
-        "info,pt,\"ℹ\u{fe0f}{notice}\",",
-        "letter,pt,\"ℹ{notice}\",",
+    write_inputs(Inputs {
+      templates: [
+        `owner,en,"Good news: {name}’s parcel has left our shop today, and arrives on Monday."`,
+        "info,pt,\"ℹ\u{fe0f}{notice}\"",
+        "letter,pt,\"ℹ{notice}\"",
       ],
-      ["ana,,Ana"],
-      ["en,s parcel,s box", "pt,Importante,Aviso"],
-    )
+      approved: ["en,s parcel,s box", "pt,Importante,Aviso"],
+    })
 
     expect run_command(revise_command) == printed([
       "info (pt): sent 1, parts 2 → 1, saves 0.045",
@@ -1332,7 +1372,7 @@ test "a template may be emptied if it has a name, and otherwise its emoji isn't 
     with scenarios {
   with_tool(() => {
     emoji = "😀".repeat(40)
-    write_inputs([",,{emoji},", "smiles,pt,{emoji},"], ["ana,,Ana"], [",😀,"])
+    write_inputs(Inputs { templates: [",,{emoji}", "smiles,pt,{emoji}"], approved: [",😀,"] })
     expect run_command(revise_command) == printed([
       "smiles (pt): sent 1, parts 2 → 1, saves 0.045",
       `  "😀" → ""`,
@@ -1347,13 +1387,17 @@ test "a template may be emptied if it has a name, and otherwise its emoji isn't 
 
 test "a separate accent can be dropped, but no letter is joined to a detail" with scenarios {
   with_tool(() => {
-    write_rows("t.csv", "template,language,text", [
-      "apart,pt,\"Ola\u{301} \{name}, a sua encomenda sai hoje da nossa loja da Rua Augusta, em Lisboa.\"",
-      `joined,pt,"Bom dia {name}, a sua encomenda sai hoje da nossa loja para o {floor}º andar, em Lisboa."`,
-    ])
-    write_rows("s.csv", "sample,language,name,floor", ["ana,,Ana,3"])
-    write_rows("a.csv", "language,from,to", ["pt,\u{301},", "pt,º,o"])
-    expect run_command("report t.csv s.csv --price 0.045 --approved a.csv") == printed([
+    write_inputs(Inputs {
+      templates: [
+        "apart,pt,\"Ola\u{301} \{name}, a sua encomenda sai hoje da nossa loja da Rua Augusta, em Lisboa.\"",
+        `joined,pt,"Bom dia {name}, a sua encomenda sai hoje da nossa loja para o {floor}º andar, em Lisboa."`,
+      ],
+      sample_columns: "sample,language,name,floor",
+      samples: ["ana,,Ana,3"],
+      approved: ["pt,\u{301},", "pt,º,o"],
+    })
+
+    expect run_command(report_command) == printed([
       "apart (pt)",
       "  ana: 2 parts, 75 Unicode units, 0.090",
       "    1 part with plain letters for U+0301 in the wording",
