@@ -2,7 +2,7 @@
 import server/scenarios { CommandResult, main_host, read_file, run_command }
 import ./end_to_end/tool {
   Inputs, expect_usage_error, options_for, printed, refused, report_command, revise_command,
-  tiny_limits, with_monthly, with_tool, write_inputs,
+  tiny_limits, with_monthly, small_limits, with_tool, write_inputs,
 }
 
 const ready = Inputs {
@@ -10,12 +10,10 @@ const ready = Inputs {
   samples: ["ana,,Ana", "joao,,João", "rui,pt,Rui A.😀!"],
 }
 
-const small_limits = "--basic-single 20 --basic-multi 18 --unicode-single 12 --unicode-multi 11"
-
 test "report compares the cost of every template with every sample that suits it" with scenarios {
   with_tool(() => {
     write_inputs(ready)
-    expect run_command("report t.csv s.csv --price 0.045 {small_limits}") == printed([
+    expect run_command("report t.csv s.csv --price 0.045 {options_for(small_limits)}") == printed([
       "ready (pt)",
       "  ana: 2 parts, 16 Unicode units, 0.090",
       `    1 part with plain letters for á in the wording`,
@@ -35,51 +33,6 @@ test "report compares the cost of every template with every sample that suits it
       "ready     en               2      3         0.135  0.135           0.135",
       "total                      5     10         0.405  0.450           0.450",
     ])
-  })
-}
-
-test "report suggests only what's approved for the template's language" with scenarios {
-  with_tool(() => {
-    write_inputs(Inputs {
-      templates: [`ready,pt,Olá {name} está`, `ready,es,Olá {name} está`],
-      samples: ["ana,,Anita", "bras,pt,Sá Sá"],
-      approved: ["pt,á,a", ",ã,a"],
-    })
-
-    expect run_command("report t.csv s.csv --price 0.05 --approved a.csv {small_limits}")
-      == printed([
-        "ready (pt)",
-        "  ana: 2 parts, 14 Unicode units, 0.10",
-        "    1 part with plain letters for á in the wording",
-        `    1 part without the length of {name} (5 units)`,
-        `    save 1 part (0.05) with "á" → "a"`,
-        `      "Ola Anita esta"`,
-        "  bras: 2 parts, 14 Unicode units, 0.10",
-        `    1 part with plain letters for á in the wording; á in {name}`,
-        `    1 part without the length of {name} (5 units)`,
-        "",
-        "ready (es)",
-        "  ana: 2 parts, 14 Unicode units, 0.10",
-        "    1 part with plain letters for á in the wording",
-        `    1 part without the length of {name} (5 units)`,
-        "",
-        "template  language  messages  parts  old estimate  cost  if substituted",
-        "ready     pt               2      4          0.20  0.20            0.15",
-        "ready     es               1      2          0.10  0.10            0.10",
-        "total                      3      6          0.30  0.30            0.25",
-      ])
-  })
-}
-
-test "a suggestion shows which invisible characters to replace" with scenarios {
-  with_tool(() => {
-    write_inputs(Inputs {
-      templates: ["hi,fr,Oui\u{a0}! Non\u{202f}! Bon\u{200b}"],
-      approved: [",\u{a0}, ", ",\u{202f}, ", ",\u{200b},"],
-    })
-
-    output = run_command("report t.csv s.csv --price 1 --approved a.csv {small_limits}").stdout
-    expect output.contains(`with "\u200b" → "", "\u00a0" → " ", "\u202f" → " "`)
   })
 }
 
@@ -169,130 +122,6 @@ fn cost_row(messages: Int, parts: Int, suggested: Int) -> Text {
 }
 
 fn squeezed(line: Str) -> Text { line.words().list().join(" ") }
-
-const accents: List<Text> = ["pt,á,a", "pt,ã,a", "pt,ç,c", "pt,õ,o", "pt,Ã,A"]
-
-test "a link isn't changed to save a part, and the wording around one is" with scenarios {
-  with_tool(() => {
-    write_inputs(Inputs {
-      templates: [
-        `return,pt,"Olá {name}, para devolver a sua encomenda visite loja.pt/devolução, ou passe na loja do Chiado."`,
-        `swap,pt,"Olá {name}, para trocar a sua encomenda visite loja.pt/trocas, ou passe amanhã na loja do Chiado."`,
-      ],
-      samples: ["ana,,Ana Silva"],
-      approved: accents,
-    })
-
-    expect run_command(report_command) == printed([
-      "return (pt)",
-      "  ana: 2 parts, 98 Unicode units, 0.090",
-      "    1 part with plain letters for á in the wording; ç ã in a code in the template",
-      "",
-      "swap (pt)",
-      "  ana: 2 parts, 100 Unicode units, 0.090",
-      "    1 part with plain letters for á ã in the wording",
-      `    save 1 part (0.045) with "á" → "a", "ã" → "a"`,
-      `      "Ola Ana Silva, para trocar a sua encomenda visite loja.pt/trocas, ou passe amanha na loja do Chiado."`,
-      "",
-      "template  language  messages  parts  old estimate   cost  if substituted",
-      "return    pt               1      2         0.090  0.090           0.090",
-      "swap      pt               1      2         0.090  0.090           0.045",
-      "total                      2      4         0.180  0.180           0.135",
-    ])
-  })
-}
-
-test "an address and a link in capitals are codes, and a missing space makes no link"
-    with scenarios {
-  with_tool(() => {
-    write_inputs(Inputs {
-      templates: [
-        `mail,pt,"Olá {name}, se tiver perguntas sobre a sua encomenda escreva para apoio@promoção.pt."`,
-        `caps,pt,"Olá {name}, veja todos os descontos desta semana em LOJA.PT/AÇÃO e poupe dez por cento."`,
-        `typo,pt,"Olá {name}, a sua encomenda saiu hoje do nosso centro e chega amanhã.Obrigado pela compra."`,
-      ],
-      samples: ["ana,,Ana Silva"],
-      approved: accents,
-    })
-
-    expect run_command(report_command) == printed([
-      "mail (pt)",
-      "  ana: 2 parts, 87 Unicode units, 0.090",
-      "    1 part with plain letters for á in the wording; ç ã in a code in the template",
-      "",
-      "caps (pt)",
-      "  ana: 2 parts, 90 Unicode units, 0.090",
-      "    1 part with plain letters for á in the wording; Ã in a code in the template",
-      "",
-      "typo (pt)",
-      "  ana: 2 parts, 93 Unicode units, 0.090",
-      "    1 part with plain letters for á ã in the wording",
-      `    save 1 part (0.045) with "á" → "a", "ã" → "a"`,
-      `      "Ola Ana Silva, a sua encomenda saiu hoje do nosso centro e chega amanha.Obrigado pela compra."`,
-      "",
-      "template  language  messages  parts  old estimate   cost  if substituted",
-      "mail      pt               1      2         0.090  0.090           0.090",
-      "caps      pt               1      2         0.090  0.090           0.090",
-      "typo      pt               1      2         0.090  0.090           0.045",
-      "total                      3      6         0.270  0.270           0.225",
-    ])
-  })
-}
-
-test "a marked coupon isn't changed, and other capitals are wording" with scenarios {
-  with_tool(() => {
-    write_inputs(Inputs {
-      templates: [
-        `coupon,pt,"Olá {name}, use o cupão {=VERÃO} na loja do Chiado e receba dez por cento de desconto."`,
-        `notice,pt,ATENÇÃO {name}: use o cupão {=SOL 25} na loja do Chiado e receba dez por cento de desconto.`,
-      ],
-      samples: ["ana,,Ana Silva"],
-      approved: accents,
-    })
-
-    expect run_command(report_command) == printed([
-      "coupon (pt)",
-      "  ana: 2 parts, 86 Unicode units, 0.090",
-      "    1 part with plain letters for á ã in the wording; Ã in a code in the template",
-      "",
-      "notice (pt)",
-      "  ana: 2 parts, 91 Unicode units, 0.090",
-      "    1 part with plain letters for Ã ã in the wording",
-      `    save 1 part (0.045) with "ã" → "a", "Ã" → "A"`,
-      `      "ATENÇAO Ana Silva: use o cupao SOL 25 na loja do Chiado e receba dez por cento de desconto."`,
-      "",
-      "template  language  messages  parts  old estimate   cost  if substituted",
-      "coupon    pt               1      2         0.090  0.090           0.090",
-      "notice    pt               1      2         0.090  0.090           0.045",
-      "total                      2      4         0.180  0.180           0.135",
-    ])
-  })
-}
-
-test "marked text is a code, and isn't among the customer's details" with scenarios {
-  with_tool(() => {
-    write_inputs(Inputs {
-      templates: [
-        `signed,pt,"Olá {name}, por favor ligue-nos. Cumprimentos, {=Conceição Simões}, Chiado"`,
-      ],
-      samples: ["ana,,Ana Silva"],
-      approved: accents + ["pt,por favor,pf", "pt,Conceição,C."],
-    })
-
-    expect run_command(report_command) == printed([
-      "signed (pt)",
-      "  ana: 2 parts, 74 Unicode units, 0.090",
-      "    1 part with plain letters for á in the wording; ç ã õ in a code in the template",
-      `    1 part without the length of {name} (9 units)`,
-      `    save 1 part (0.045) with "por favor" → "pf"`,
-      `      "Olá Ana Silva, pf ligue-nos. Cumprimentos, Conceição Simões, Chiado"`,
-      "",
-      "template  language  messages  parts  old estimate   cost  if substituted",
-      "signed    pt               1      2         0.090  0.090           0.045",
-      "total                      1      2         0.090  0.090           0.045",
-    ])
-  })
-}
 
 test "marked text that's empty or only spaces is refused" with scenarios {
   with_tool(() => {
@@ -418,7 +247,7 @@ test "a letter that looks like one of ours is blamed with its code" with scenari
         "ready,en,\"Hello \{name}, your p\u{430}rcel is ready and waiting for you at our Chiado shop until the end of the week.\"",
       ],
       samples: ["ana,,Ana Silva"],
-      approved: accents,
+      approved: ["pt,á,a", "pt,ã,a", "pt,ç,c", "pt,õ,o", "pt,Ã,A"],
     })
 
     expect run_command(report_command) == printed([
@@ -850,14 +679,11 @@ test "a word is matched straight after an emoji that ends in U+FE0F" with scenar
   })
 }
 
-const closed_row =
-  `closed,en,"Hi {name}, you can’t collect your parcel today, but you can call our shop."`
-
 test "revise replaces a word or a phrase only where it's whole" with scenarios {
   with_tool(() => {
     write_inputs(Inputs {
       templates: [
-        closed_row,
+        `closed,en,"Hi {name}, you can’t collect your parcel today, but you can call our shop."`,
         `plain,en,"Hi {name} ★ you can't collect your parcel today, but (you can) call us now"`,
         `ready,en,"Hello {name}, your order is ready. It’s waiting for you at our shop in the Chiado."`,
         `check,fr,"Bientôt, {name}: confirmez l’adresse—adresse de livraison, ou autre adresse."`,
@@ -883,39 +709,6 @@ test "revise replaces a word or a phrase only where it's whole" with scenarios {
       `  "Bientôt, {name}: confirmez l’adresse—adresse de livraison, ou autre adr."`,
       "  samples: 1 cheaper, 0 unchanged, 0 dearer",
       "total: sent 4, parts 8 → 4, saves 0.180",
-    ])
-  })
-}
-
-test "report suggests a word or a phrase only where it's whole" with scenarios {
-  with_tool(() => {
-    write_inputs(Inputs {
-      templates: [
-        closed_row,
-        "today,pt,\"⚠\u{fe0f}Importante: \{name}, a sua encomenda sai hoje da nossa loja da Rua Augusta.\"",
-      ],
-      approved: ["en,you can,please", "pt,Importante,Aviso"],
-    })
-
-    expect run_command(report_command) == printed([
-      "closed (en)",
-      "  ana: 2 parts, 71 Unicode units, 0.090",
-      "    1 part with plain letters for ’ (U+2019) in the wording",
-      `    1 part without the length of {name} (3 units)`,
-      `    save 1 part (0.045) with "you can" → "please"`,
-      `      "Hi Ana, you can’t collect your parcel today, but please call our shop."`,
-      "",
-      "today (pt)",
-      "  ana: 2 parts, 73 Unicode units, 0.090",
-      "    1 part with plain letters for ⚠ (U+26A0) U+FE0F in the wording",
-      `    1 part without the length of {name} (3 units)`,
-      `    save 1 part (0.045) with "Importante" → "Aviso"`,
-      `      "⚠\ufe0fAviso: Ana, a sua encomenda sai hoje da nossa loja da Rua Augusta."`,
-      "",
-      "template  language  messages  parts  old estimate   cost  if substituted",
-      "closed    en               1      2         0.090  0.090           0.045",
-      "today     pt               1      2         0.090  0.090           0.045",
-      "total                      2      4         0.180  0.180           0.090",
     ])
   })
 }
@@ -1228,37 +1021,6 @@ test "a template may be emptied if it has a name, and otherwise its emoji isn't 
       " (): sent 1, parts 2 → 2, saves 0.000",
       "  approved but not replaced: 😀 (U+1F600), plain letters would save 0.045 more",
       "total: sent 2, parts 4 → 3, saves 0.045",
-    ])
-  })
-}
-
-test "a separate accent can be dropped, but no letter is joined to a detail" with scenarios {
-  with_tool(() => {
-    write_inputs(Inputs {
-      templates: [
-        "apart,pt,\"Ola\u{301} \{name}, a sua encomenda sai hoje da nossa loja da Rua Augusta, em Lisboa.\"",
-        `joined,pt,"Bom dia {name}, a sua encomenda sai hoje da nossa loja para o {floor}º andar, em Lisboa."`,
-      ],
-      sample_columns: "sample,language,name,floor",
-      samples: ["ana,,Ana,3"],
-      approved: ["pt,\u{301},", "pt,º,o"],
-    })
-
-    expect run_command(report_command) == printed([
-      "apart (pt)",
-      "  ana: 2 parts, 75 Unicode units, 0.090",
-      "    1 part with plain letters for U+0301 in the wording",
-      `    save 1 part (0.045) with "\u0301" → ""`,
-      `      "Ola Ana, a sua encomenda sai hoje da nossa loja da Rua Augusta, em Lisboa."`,
-      "",
-      "joined (pt)",
-      "  ana: 2 parts, 79 Unicode units, 0.090",
-      "    1 part with plain letters for º in the wording",
-      "",
-      "template  language  messages  parts  old estimate   cost  if substituted",
-      "apart     pt               1      2         0.090  0.090           0.045",
-      "joined    pt               1      2         0.090  0.090           0.090",
-      "total                      2      4         0.180  0.180           0.135",
     ])
   })
 }

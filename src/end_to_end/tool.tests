@@ -30,7 +30,13 @@ fn file_of(columns: Str, rows: [Text]) -> Text { "{columns}\n{rows.join("\n")}" 
 pub const report_command = "report t.csv s.csv --price 0.045 --approved a.csv"
 pub const revise_command = "revise t.csv s.csv --price 0.045 --approved a.csv"
 
-// Under these, a few drawn characters take several parts.
+// Under these, a short sentence takes several parts.
+pub const small_limits = Limits {
+  basic: Sizes { single: 20, multi: 18 },
+  unicode: Sizes { single: 12, multi: 11 },
+}
+
+// Under these, a few drawn characters do.
 pub const tiny_limits = Limits {
   basic: Sizes { single: 9, multi: 7 },
   unicode: Sizes { single: 4, multi: 3 },
