@@ -1,5 +1,4 @@
-import ./helpers { dots, filled, standard_carrier }
-import ./limits { Limits }
+import ./helpers { carrier_with, dots, filled, standard_carrier }
 
 fn total_for(carrier: Carrier, source: Str, customers: [(Text, Text)]) -> Int {
   var audience = Audience.new(carrier)
@@ -31,10 +30,7 @@ test "the total is that of packing each message, whatever the limits" (
   header: Header,
 ) {
   sizes = rooms.map(room => Sizes { single: room + header, multi: room })
-  carrier = Carrier {
-    alphabet: Alphabet.load(),
-    limits: Limits { basic: sizes[0], unicode: sizes[1] },
-  }
+  carrier = carrier_with(sizes[0], sizes[1])
 
   // Few texts would be basic by chance.
   keeps_accents = each(true, false)

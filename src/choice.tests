@@ -1,6 +1,4 @@
-import ./alphabet { Alphabet }
-import ./helpers { dots, filled, standard_carrier }
-import ./limits { Limits, Sizes }
+import ./helpers { SmallLimit, dots, filled, small_carrier, standard_carrier }
 import ./packing { Carrier }
 
 fn chosen_for(
@@ -65,7 +63,6 @@ type Source = letter | space | phrase(start: u8, words: Span)
 type Rules = List<(Source, Replacement)> where it.size <= 6
 type Words = List<Word> where 1 <= it.size <= 10
 type Names = List<Replacement> where 1 <= it.size <= 4
-type Limit = Int where 2 <= it <= 12
 
 fn offered(rules: Rules, words: [Text]) -> List<Substitution> {
   rules.map(((source, to)) => {
@@ -77,15 +74,6 @@ fn offered(rules: Rules, words: [Text]) -> List<Substitution> {
 
     Substitution { from, to: to.text }
   })
-}
-
-fn small_carrier(basic: Limit, unicode: Limit) -> Carrier {
-  limits = Limits {
-    basic: Sizes { single: basic + 2, multi: basic },
-    unicode: Sizes { single: unicode + 1, multi: unicode },
-  }
-
-  Carrier { alphabet: Alphabet.load(), limits }
 }
 
 // Packs each customer's own message. Returns none if the set isn't allowed for one of them.
@@ -109,8 +97,8 @@ test "the set is the first with fewest parts, when each set is tried on each mes
   rules: Rules,
   drawn: Words,
   drawn_names: Names,
-  basic: Limit,
-  unicode: Limit,
+  basic: SmallLimit,
+  unicode: SmallLimit,
 ) {
   carrier = small_carrier(basic, unicode)
   words: List<Text> = drawn.map(word => word.text)
@@ -137,8 +125,8 @@ test "among over ten, the set is no worse than one alone or all together, and ha
   drawn: Words,
   drawn_names: Names,
   for_capitals: [Replacement; 11],
-  basic: Limit,
-  unicode: Limit,
+  basic: SmallLimit,
+  unicode: SmallLimit,
 ) {
   carrier = small_carrier(basic, unicode)
   words: List<Text> = drawn.map(word => word.text)

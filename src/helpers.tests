@@ -1,11 +1,25 @@
 import ./alphabet { Alphabet }
-import ./limits
+import ./limits { Limits, Sizes }
 import ./message { Message }
 import ./packing { Carrier }
 import ./template { Template }
 
+pub fn carrier_with(basic: Sizes, unicode: Sizes) -> Carrier {
+  Carrier { alphabet: Alphabet.load(), limits: Limits { basic, unicode } }
+}
+
 pub fn standard_carrier() -> Carrier {
-  Carrier { alphabet: Alphabet.load(), limits: limits.standard }
+  carrier_with(limits.standard.basic, limits.standard.unicode)
+}
+
+pub type SmallLimit = Int where 2 <= it <= 12
+
+// The limits are for each part of a longer message, and a single part holds a little more.
+pub fn small_carrier(basic: SmallLimit, unicode: SmallLimit) -> Carrier {
+  carrier_with(
+    Sizes { single: basic + 2, multi: basic },
+    Sizes { single: unicode + 1, multi: unicode },
+  )
 }
 
 // Fills the placeholders `name` and `code`.

@@ -1,4 +1,4 @@
-import ./helpers { standard_carrier }
+import ./helpers { carrier_with, standard_carrier }
 import ./legacy
 
 fn part_lengths(message: Str) -> List<Int> {
@@ -56,8 +56,10 @@ fn fewest_parts(widths: [Int], sizes: Sizes) -> Int {
   fewest[widths.size]
 }
 
-type SmallLimit = Int where 2 <= it <= 9
-data SmallSizes { single: SmallLimit, multi: SmallLimit } where multi <= single
+type Room = Int where 2 <= it <= 9
+data SmallSizes { single: Room, multi: Room } where multi <= single
+
+fn SmallSizes.sizes(self) -> Sizes { Sizes { single: @single, multi: @multi } }
 
 test "no way of cutting a message needs fewer parts" (
   drawn: List<Kind>,
@@ -67,23 +69,20 @@ test "no way of cutting a message needs fewer parts" (
 ) {
   kinds = drawn.filter(kind => not is_basic or kind.basic_units > 0)
   message = kinds.map(kind => kind.text).join("")
-  small = Limits {
-    basic: Sizes { single: basic.single, multi: basic.multi },
-    unicode: Sizes { single: unicode.single, multi: unicode.multi },
-  }
+  carrier = carrier_with(basic.sizes(), unicode.sizes())
 
   expected = if kinds.all(kind => kind.basic_units > 0) {
-    fewest_parts(kinds.map(kind => kind.basic_units), small.basic)
+    fewest_parts(kinds.map(kind => kind.basic_units), basic.sizes())
   } else {
-    fewest_parts(kinds.map(kind => kind.unicode_units), small.unicode)
+    fewest_parts(kinds.map(kind => kind.unicode_units), unicode.sizes())
   }
 
-  parts = Carrier { alphabet: Alphabet.load(), limits: small }.pack(message).parts
+  parts = carrier.pack(message).parts
   expect parts.size == expected
   expect parts.join("") == message
 
   // Division can only come out too low, and is exact if every character takes one unit.
-  estimate = legacy.Legacy.estimate_parts(message.char_list(), small)
+  estimate = legacy.Legacy.estimate_parts(message.char_list(), carrier.limits)
   expect estimate <= expected
   if not kinds.has(:euro) and not kinds.has(:emoji) { expect estimate == expected }
 }
@@ -91,8 +90,7 @@ test "no way of cutting a message needs fewer parts" (
 // Cuts by words under these limits, whichever the encoding is.
 fn word_cuts(message: Str, single: Limit, multi: Limit) -> List<Text> {
   sizes = Sizes { single, multi }
-  carrier = Carrier { alphabet: Alphabet.load(), limits: Limits { basic: sizes, unicode: sizes } }
-  carrier.pack_by_words(message).parts
+  carrier_with(sizes, sizes).pack_by_words(message).parts
 }
 
 test word_cuts {
@@ -110,7 +108,7 @@ test word_cuts {
   "a bcde fgh ijk", 5, 5 => ["a bcd", "e fgh", " ijk"]
 }
 
-// A character of a message, as the ticket on words describes it.
+// A character of a message, with its units. A gap is a space or a line break, and ends a word.
 type Sign { text: Text, units: Int, is_gap: Bool = false }
 
 // The stretches that are never cut: each word that a part can hold, and each other character.
@@ -143,8 +141,10 @@ fn in_turn(stretches: [Sign], limit: Int) -> List<Text> {
   parts
 }
 
-// Words are kept whole if any cutting at all does that in the fewest parts.
-fn expect_cuts_of_model(alphabet: Alphabet, signs: [Sign], sizes: Sizes) {
+// Words are kept whole if any cutting at all does that in the fewest parts. The carrier has the
+// same limits for both encodings.
+fn expect_cuts_of_model(carrier: Carrier, signs: [Sign]) {
+  sizes = carrier.limits.basic
   message = signs.map(sign => sign.text).join("")
   stretches = unbroken(signs, sizes.multi)
   fewest = fewest_parts(signs.map(sign => sign.units), sizes)
@@ -156,25 +156,24 @@ fn expect_cuts_of_model(alphabet: Alphabet, signs: [Sign], sizes: Sizes) {
     in_turn(signs, sizes.multi)
   }
 
-  carrier = Carrier { alphabet, limits: Limits { basic: sizes, unicode: sizes } }
   parts = carrier.pack_by_words(message).parts
   expect parts == expected
   expect parts.size == fewest
 }
 
 test "every short message is cut as the model cuts it" {
-  alphabet = Alphabet.load()
   choices = [
     Sign { text: "a", units: 1 },
     Sign { text: "€", units: 2 },
     Sign { text: " ", units: 1, is_gap: true },
   ]
 
-  for length in 0..=7 {
-    for number in 0..3.pow(length) {
-      signs = List.filled_by(length, at => choices[number / 3.pow(at) % 3])
-      for multi in 2..=5 {
-        expect_cuts_of_model(alphabet, signs, Sizes { single: multi + 1, multi })
+  for multi in 2..=5 {
+    sizes = Sizes { single: multi + 1, multi }
+    carrier = carrier_with(sizes, sizes)
+    for length in 0..=7 {
+      for number in 0..3.pow(length) {
+        expect_cuts_of_model(carrier, List.filled_by(length, at => choices[number / 3.pow(at) % 3]))
       }
     }
   }
@@ -191,7 +190,7 @@ type ShortWord = List<Kind> where it.size <= 10
 test "words of any characters are cut as the model cuts them" (
   words: List<(ShortWord, Gap)>,
   is_basic: Bool,
-  sizes: SmallSizes,
+  small: SmallSizes,
 ) {
   is_unicode = not is_basic and words.any(((word, _)) => word.has(:tilde) or word.has(:emoji))
   var signs = List<Sign>()
@@ -204,5 +203,5 @@ test "words of any characters are cut as the model cuts them" (
     signs.push(Sign { text: gap.text, units: 1, is_gap: true })
   }
 
-  expect_cuts_of_model(Alphabet.load(), signs, Sizes { single: sizes.single, multi: sizes.multi })
+  expect_cuts_of_model(carrier_with(small.sizes(), small.sizes()), signs)
 }

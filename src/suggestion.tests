@@ -1,6 +1,6 @@
 import unicode
-import ./helpers { dots, filled, standard_carrier }
-import ./limits { Limits, Sizes }
+import ./helpers { SmallLimit, carrier_with, dots, filled, small_carrier, standard_carrier }
+import ./limits { Sizes }
 
 const approved = [
   Substitution { from: "á", to: "a" },
@@ -157,12 +157,11 @@ test "no set of single-character substitutions saves more" (
   name: Letter,
   room: Room,
 ) {
-  small = Limits {
-    basic: Sizes { single: 2 * room + 3, multi: 2 * room + 1 },
-    unicode: Sizes { single: room + 1, multi: room },
-  }
+  carrier = carrier_with(
+    Sizes { single: 2 * room + 3, multi: 2 * room + 1 },
+    Sizes { single: room + 1, multi: room },
+  )
 
-  carrier = Carrier { alphabet: Alphabet.load(), limits: small }
   source = wording.map(letter => letter.text).join("")
   original_parts = carrier.count_parts("{source} {name.text}")
 
@@ -211,7 +210,6 @@ type Span = Int where 1 <= it <= 3
 type Source = letter | phrase(start: u8, words: Span)
 type PhraseRules = List<(Source, Wording)> where it.size <= 6
 type Words = List<Word> where 1 <= it.size <= 10
-type Limit = Int where 2 <= it <= 12
 
 fn pattern(source: Source, words: [Text]) -> Text {
   :phrase(start, count) = source else return "á"
@@ -228,15 +226,10 @@ test "no set of letters, words and phrases saves more, whatever the limits" (
   rules: PhraseRules,
   drawn: Words,
   name: Letter,
-  basic: Limit,
-  unicode_limit: Limit,
+  basic: SmallLimit,
+  unicode_limit: SmallLimit,
 ) {
-  small = Limits {
-    basic: Sizes { single: basic + 2, multi: basic },
-    unicode: Sizes { single: unicode_limit + 1, multi: unicode_limit },
-  }
-
-  carrier = Carrier { alphabet: Alphabet.load(), limits: small }
+  carrier = small_carrier(basic, unicode_limit)
   words: List<Text> = drawn.map(word => word.text)
   offered = rules.map(((from, to)) => Substitution { from: pattern(from, words), to: to.text })
   message = filled(words.join(" ") + ` {name}`, name.text)
@@ -281,8 +274,7 @@ test "the best set is found among many substitutions that make no difference" (
       .min()
     else panic("the last substitution leaves only basic characters")
 
-  exact = Limits { ..limits.standard, basic: Sizes { single: least, multi: least } }
-  carrier = Carrier { alphabet, limits: exact }
+  carrier = carrier_with(Sizes { single: least, multi: least }, limits.standard.unicode)
   idle = capitals.chars.map(char => Substitution { from: "{char}", to: "{char.lower_ascii()}" })
   at = place % (offered.size + 1)
   found = suggest(carrier, offered[..at] + idle + offered[at..] + offered, message)

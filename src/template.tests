@@ -2,9 +2,9 @@ import unicode
 
 const values: Map<Text, Text> = Map.of_pairs([("name", "João"), ("código", "\{name}")])
 
-fn filled(source: Str) -> Text { Template.parse(source).fill(values).text() }
+fn sent_to_joao(source: Str) -> Text { Template.parse(source).fill(values).text() }
 
-test filled {
+test sent_to_joao {
   ""               => ""
   `Olá {name}!`    => "Olá João!"
   `{name}{ name }` => "JoãoJoão"
@@ -25,12 +25,12 @@ test "a stray brace is refused" {
 }
 
 test "a placeholder with no value is refused" {
-  expect filled(`{nome}`) fails MissingValue { name: "nome" }
+  expect sent_to_joao(`{nome}`) fails MissingValue { name: "nome" }
 }
 
 test "any wording comes through, once its braces are doubled" (before: Text, after: Text) {
   doubled = [before, after].map(text => text.replace(`{`, `{{`).replace(`}`, `}}`))
-  expect filled(doubled.join(`{name}`)) == "{before}João{after}"
+  expect sent_to_joao(doubled.join(`{name}`)) == "{before}João{after}"
 }
 
 fn codes(source: Str) -> List<Text> {
@@ -117,7 +117,7 @@ test "marked text is a code where a placeholder would be a detail, and the messa
   })
 
   expect Template.parse(source).pieces == expected
-  expect filled(source) == filled(opening + marked + closing)
+  expect sent_to_joao(source) == sent_to_joao(opening + marked + closing)
 }
 
 fn retyped(source: Str, from: Str, to: Str) -> Text {

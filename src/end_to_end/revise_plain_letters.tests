@@ -1,8 +1,7 @@
 // The line in which the revise command says what plain letters would save.
 import server/scenarios { read_file, run_command }
-import ../alphabet { Alphabet }
+import ../helpers { carrier_with }
 import ../inputs
-import ../packing { Carrier }
 import ./tool {
   Inputs, options_for, printed, revise_command, tiny_limits, with_monthly, with_tool, write_inputs,
 }
@@ -105,7 +104,7 @@ fn glyphs_of(text: Str) -> List<Glyph> {
 
 // The line that's due for the template that was written, by packing each sample's message.
 fn plain_letters_line(names: [Text], approved: [Glyph]) -> Text? {
-  carrier = Carrier { alphabet: Alphabet.load(), limits: tiny_limits }
+  carrier = carrier_with(tiny_limits.basic, tiny_limits.unicode)
   written = inputs.templates(read_file("new.csv") else panic("it wasn't written"))[0].template
   var saving = 0, forcing = List<Glyph>()
   for name in names {
