@@ -2,6 +2,7 @@ import ./alphabet { Alphabet }
 import ./limits { Limits, Sizes }
 import ./message { Message }
 import ./packing { Carrier }
+import ./substitution { Substitution }
 import ./template { Template }
 
 pub fn carrier_with(basic: Sizes, unicode: Sizes) -> Carrier {
@@ -25,6 +26,15 @@ pub fn small_carrier(basic: SmallLimit, unicode: SmallLimit) -> Carrier {
 // Fills the placeholders `name` and `code`.
 pub fn filled(source: Str, name: Str = "", code: Str = "") -> Message {
   Template.parse(source).fill(Map.of_pairs([("name", name), ("code", code)]))
+}
+
+pub fn substitutions_of(rules: [(Text, Text)]) -> List<Substitution> {
+  rules.map(((from, to)) => Substitution { from, to })
+}
+
+// Shows them as in "á>a ã>a".
+pub fn listed(substitutions: [Substitution]) -> Text {
+  substitutions.map(change => "{change.from}>{change.to}").join(" ")
 }
 
 // Pads a message with this many units.

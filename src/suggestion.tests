@@ -1,22 +1,27 @@
 import unicode
-import ./helpers { SmallLimit, carrier_with, dots, filled, small_carrier, standard_carrier }
+import ./helpers {
+  SmallLimit, carrier_with, dots, filled, listed, small_carrier, standard_carrier, substitutions_of,
+}
 import ./limits { Sizes }
+import ./phrases { OrdinaryRules, OrdinaryWords, cut_from, spaced }
 
-const approved = [
-  Substitution { from: "á", to: "a" },
-  Substitution { from: "ã", to: "a" },
-  Substitution { from: "é", to: "e" },
-  Substitution { from: "…", to: "..." },
-  Substitution { from: "€", to: "EUR" },
-  Substitution { from: "€", to: "E" },
-  Substitution { from: "😀", to: "" },
-  Substitution { from: "por favor", to: "pf" },
+const approved: List<(Text, Text)> = [
+  ("á", "a"),
+  ("ã", "a"),
+  ("é", "e"),
+  ("…", "..."),
+  ("€", "EUR"),
+  ("€", "E"),
+  ("😀", ""),
+  ("por favor", "pf"),
 ]
 
-fn suggested(source: Str, name: Str) -> Text {
-  found = suggest(standard_carrier(), approved, filled(source, name)) else return "nothing"
-  changes = found.substitutions.map(change => "{change.from}>{change.to}")
-  "{found.parts}: {changes.join(" ")}"
+// The parts that the suggestion leads to, and its substitutions.
+fn suggested(source: Str, name: Str = "", rules: [(Text, Text)] = approved) -> Text {
+  found =
+    suggest(standard_carrier(), substitutions_of(rules), filled(source, name)) else return "nothing"
+
+  "{found.parts}: {listed(found.substitutions)}"
 }
 
 test "substitutions that only save a part together are found, and spare ones are left out" {
@@ -138,21 +143,21 @@ table Letter | text: Str {
   emoji      | "😀"
 }
 
-table Replacement | text: Str {
-  nothing         | ""
-  one             | "x"
-  two             | "xy"
-  three           | "xyz"
-  accented        | "õ"
+table LetterReplacement | text: Str {
+  nothing               | ""
+  one                   | "x"
+  two                   | "xy"
+  three                 | "xyz"
+  accented              | "õ"
 }
 
-type Rules = List<(Letter, Replacement)> where it.size <= 6
+type LetterRules = List<(Letter, LetterReplacement)> where it.size <= 6
 type Letters = List<Letter> where it.size <= 30
 type Room = Int where 2 <= it <= 5
 
 // As with real limits, a basic part holds at least twice the units of a Unicode one.
 test "no set of single-character substitutions saves more" (
-  rules: Rules,
+  rules: LetterRules,
   wording: Letters,
   name: Letter,
   room: Room,
@@ -188,34 +193,6 @@ test "no set of single-character substitutions saves more" (
   }
 }
 
-table Word | text: Str {
-  ate      | "até"
-  ja       | "já"
-  sim      | "sim"
-  euros    | "€€"
-}
-
-table Wording | text: Str {
-  nothing     | ""
-  letter      | "x"
-  word        | "sim"
-  euro        | "€"
-  accented    | "õ"
-  long        | "xxxxx"
-  emoji       | "😀"
-}
-
-// A pattern is cut from the template, so that patterns often match and overlap.
-type Span = Int where 1 <= it <= 3
-type Source = letter | phrase(start: u8, words: Span)
-type PhraseRules = List<(Source, Wording)> where it.size <= 6
-type Words = List<Word> where 1 <= it.size <= 10
-
-fn pattern(source: Source, words: [Text]) -> Text {
-  :phrase(start, count) = source else return "á"
-  words[Int(start) % words.size..].first_items(count).join(" ")
-}
-
 fn subsets(substitutions: [Substitution]) -> List<List<Substitution>> {
   var sets: List<List<Substitution>> = [[]]
   for substitution in substitutions { sets += sets.map(set => set + [substitution]) }
@@ -223,16 +200,15 @@ fn subsets(substitutions: [Substitution]) -> List<List<Substitution>> {
 }
 
 test "no set of letters, words and phrases saves more, whatever the limits" (
-  rules: PhraseRules,
-  drawn: Words,
+  rules: OrdinaryRules,
+  words: OrdinaryWords,
   name: Letter,
   basic: SmallLimit,
   unicode_limit: SmallLimit,
 ) {
   carrier = small_carrier(basic, unicode_limit)
-  words: List<Text> = drawn.map(word => word.text)
-  offered = rules.map(((from, to)) => Substitution { from: pattern(from, words), to: to.text })
-  message = filled(words.join(" ") + ` {name}`, name.text)
+  offered = rules.map(((from, to)) => cut_from(words, from, to))
+  message = filled(spaced(words) + ` {name}`, name.text)
   original_parts = carrier.count_parts(message.text())
 
   harmless = offered.filter(alone => reads_the_same(message, apply([alone], message)))
@@ -256,16 +232,15 @@ test "no set of letters, words and phrases saves more, whatever the limits" (
 
 // The limit is just what the best set needs, so no lesser set will do.
 test "the best set is found among many substitutions that make no difference" (
-  rules: PhraseRules,
-  drawn: Words,
+  rules: OrdinaryRules,
+  words: OrdinaryWords,
   place: Size,
 ) {
   alphabet = Alphabet.load()
-  words: List<Text> = drawn.map(word => word.text)
   capitals = "BCDFGHKLNPQRVWYZ"
-  message = filled("{words.join(" ")} {capitals}" + dots(100))
-  offered = rules.map(((from, to)) => Substitution { from: pattern(from, words), to: to.text })
-    + [Substitution { from: "á", to: "a" }]
+  message = filled("{spaced(words)} {capitals}" + dots(100))
+  offered =
+    rules.map(((from, to)) => cut_from(words, from, to)) + [Substitution { from: "á", to: "a" }]
 
   least = subsets(offered)
       .map(chosen => apply(chosen, message).text())
@@ -281,31 +256,26 @@ test "the best set is found among many substitutions that make no difference" (
   expect (found?.parts else carrier.count_parts(message.text())) == 1
 }
 
-fn changes(rules: [(Str, Str)], source: Str) -> List<Text>? {
-  offered = rules.map(((from, to)) => Substitution { from, to })
-  found = try suggest(standard_carrier(), offered, filled(source))
-  found.substitutions.map(change => "{change.from}>{change.to}")
-}
-
 test "a stray joiner, a separate accent or half of a line ending can be removed" {
-  expect changes([("\u{200c}", "")], "Ola\u{200c} " + dots(70)) == ["\u{200c}>"]
-  expect changes([("\u{301}", "")], "Ola\u{301} " + dots(70)) == ["\u{301}>"]
-  expect changes([("\r", "")], "a\r\nb" + dots(157)) == ["\r>"]
-  expect changes([("\n", "")], "a\r\nb" + dots(157)) == ["\n>"]
+  expect suggested("Ola\u{200c} " + dots(70), rules: [("\u{200c}", "")]) == "1: \u{200c}>"
+  expect suggested("Ola\u{301} " + dots(70), rules: [("\u{301}", "")]) == "1: \u{301}>"
+  expect suggested("a\r\nb" + dots(157), rules: [("\r", "")]) == "1: \r>"
+  expect suggested("a\r\nb" + dots(157), rules: [("\n", "")]) == "1: \n>"
 }
 
 test "a phrase that saves little doesn't hide words that save more" {
-  rules = [
+  rules: List<(Text, Text)> = [
     ("por favor", "pf"),
     ("obrigado", "obg"),
     ("por favor e obrigado", "por favor, obrigado"),
   ]
-  expect changes(rules, "por favor e obrigado" + dots(152)) == ["por favor>pf", "obrigado>obg"]
+  expect suggested("por favor e obrigado" + dots(152), rules: rules)
+    == "1: por favor>pf obrigado>obg"
 }
 
 test "a phrase isn't used to drop an accent if a letter does it in less room" {
-  rules = [("á", "a"), ("ã", "a"), ("até já", "até breve")]
-  expect changes(rules, "não, até já" + dots(149)) == ["á>a", "ã>a"]
+  rules: List<(Text, Text)> = [("á", "a"), ("ã", "a"), ("até já", "até breve")]
+  expect suggested("não, até já" + dots(149), rules: rules) == "1: á>a ã>a"
 }
 
 // The plain plans take every long phrase, and only the set with none of them saves a part.
@@ -317,7 +287,7 @@ test "the best of ten substitutions is found in a message of 1,000 bytes" {
     source.add("{word} e, ")
   }
 
-  offered = rules.map(((from, to)) => Substitution { from, to })
+  offered = substitutions_of(rules)
   message = filled(source + "é".repeat(72) + dots(821))
   expect message.text().size == 1000
   found = suggest(standard_carrier(), offered, message) else panic("there's a saving")
@@ -349,6 +319,6 @@ test "a phrase that saves little doesn't hide a long list of abbreviations" {
 
   phrase: List<(Text, Text)> = [("por favor e obrigado", "por favor, obrigado")]
   rules = each(phrase + abbreviations, phrase + abbreviations + abbreviations)
-  offered = rules.map(((from, to)) => Substitution { from, to })
+  offered = substitutions_of(rules)
   expect suggest(standard_carrier(), offered, filled(source + dots(each(0..=20))))?.parts == 1
 }
