@@ -1,4 +1,4 @@
-import ./helpers { carrier_with, dots, filled, standard_carrier }
+import ./helpers { carrier_with, dots, filled, standard_carrier, text_of }
 
 fn total_for(carrier: Carrier, source: Str, customers: [(Text, Text)]) -> Int {
   var audience = Audience.new(carrier)
@@ -42,6 +42,6 @@ test "the total is that of packing each message, whatever the limits" (
 }
 
 fn spelled(letters: [Letter], keeps_accents: Bool) -> Text {
-  text = letters.map(letter => "{letter}").join("")
+  text = text_of(letters)
   if keeps_accents { text } else { text.replace("ã", "a").replace("😀", "€") }
 }

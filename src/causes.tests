@@ -1,5 +1,5 @@
 import unicode
-import ./helpers { dots, filled, standard_carrier }
+import ./helpers { dots, filled, standard_carrier, text_of }
 
 fn explained(source: Str, name: Str = "", code: Str = "") -> List<Text> {
   find(standard_carrier(), filled(source, name, code)).map(cause => cause.describe())
@@ -44,7 +44,7 @@ test "the parts with plain letters don't depend on how the accents were typed" (
   letters: AccentedLetters,
   length: Length,
 ) {
-  text = "ã" + letters.map(letter => "{letter}").join("") + dots(length - 1 - letters.size)
+  text = "ã" + text_of(letters) + dots(length - 1 - letters.size)
   typed = each(text, unicode.nfd(text))
   expected = if length <= 160 { "1 part with plain" } else { "2 parts with plain" }
   expect explained(typed).any(cause => cause.starts_with(expected))

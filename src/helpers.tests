@@ -37,5 +37,7 @@ pub fn listed(substitutions: [Substitution]) -> Text {
   substitutions.map(change => "{change.from}>{change.to}").join(" ")
 }
 
+pub fn text_of(chars: [Char]) -> Text { chars.map(char => "{char}").join("") }
+
 // Pads a message with this many units.
 pub fn dots(count: Int) -> Text { ".".repeat(count) }

@@ -1,3 +1,5 @@
+import ./helpers { text_of }
+
 test "templates are read by their columns' names" {
   entries =
     templates("text, language ,template,owner\n\"Olá,\n\{name} \", PT ,hello,Rui\n,,,\nHi,en,hi,\n")
@@ -22,7 +24,7 @@ type Mark = Char where it is 'a' | ',' | ';' | '\t' | '|' | '"' | '\n'
 test "a file is read as it was written, whatever its separator and other headings" (
   marks: List<Mark>,
 ) {
-  text = "x{marks.map(mark => "{mark}").join("")}x"
+  text = "x{text_of(marks)}x"
   var writer = csv.Writer.for_programs(each(',', ';', '\t', '|'))
   writer.write_row([text, "sample", "language"])
   writer.write_row([text, "ana", ""])
@@ -121,21 +123,19 @@ test "new texts go in their own cells, and every other byte of the file stays" {
 
 type CellChar = Char where it is 'a' | ' ' | ',' | ';' | '\t' | '|' | '"' | '\n' | '\r' | '\u{feff}'
 
-fn cell_of(chars: [CellChar]) -> Text { chars.map(char => "{char}").join("") }
-
 test "a file with new texts reads back as the old one with just those texts" (
   drawn: List<(List<CellChar>, List<CellChar>?)>,
 ) {
   var writer = csv.Writer.for_programs(each(',', ';', '\t', '|'))
   writer.write_row(["text", "template", "language"])
-  for (text, _) in drawn { writer.write_row([cell_of(text), "t{cell_of(text)}", "pt"]) }
+  for (text, _) in drawn { writer.write_row([text_of(text), "t{text_of(text)}", "pt"]) }
   file = each("", "\u{feff}\n") + writer.take_text()
 
   var texts = Map<Size, Text>()
   for index, entry in templates(file) {
-    if drawn[index].1 is some(text) { texts[entry.row] = cell_of(text) }
+    if drawn[index].1 is some(text) { texts[entry.row] = text_of(text) }
   }
 
   expect templates(with_texts(file, texts)).map(entry => (entry.name, entry.template.source()))
-    == drawn.map(((was, now)) => ("t{cell_of(was)}", cell_of(now else was)))
+    == drawn.map(((was, now)) => ("t{text_of(was)}", text_of(now else was)))
 }

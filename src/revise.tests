@@ -1,4 +1,4 @@
-import ./helpers { dots, standard_carrier }
+import ./helpers { dots, standard_carrier, text_of }
 import ./inputs { BadInput }
 
 const samples = "sample,language,name\na,,Maria\nb,pt,Luisa\nc,pt,João\nd,pt,Sá\ne,fr,Zoë"
@@ -41,7 +41,7 @@ fn asked_for(text: Str, approved: Str) -> Text {
     :not_replaced(forcing) => ("approved ", forcing)
   }
 
-  "{label}{chars.map(char => "{char}").join("")}: {plain.parts}"
+  "{label}{text_of(chars)}: {plain.parts}"
 }
 
 test "each character that forces Unicode and has no approval is asked for once, in order" {

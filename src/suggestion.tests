@@ -1,6 +1,7 @@
 import unicode
 import ./helpers {
   SmallLimit, carrier_with, dots, filled, listed, small_carrier, standard_carrier, substitutions_of,
+  text_of,
 }
 import ./limits { Sizes }
 import ./phrases { OrdinaryRules, OrdinaryWords, cut_from, spaced }
@@ -97,8 +98,6 @@ type LinkLetter = Char where it is 'a' | 'ç' | 'ã' | 'é' | 'ж'
 type LinkPart = List<LinkLetter> where 2 <= it.size <= 4
 type LinkKind = site | page | query | address
 
-fn letters(part: LinkPart) -> Text { part.map(letter => "{letter}").join("") }
-
 fn link_of(kind: LinkKind, host: Str, domain: Str, rest: Str) -> Text {
   match kind {
     :site => "www.{host}.{domain}"
@@ -115,7 +114,7 @@ test "whatever is approved, a link or an address is still there to be followed" 
   to: Neighbors,
 ) {
   carrier = standard_carrier()
-  plain = link_of(kind, letters(parts[0]), letters(parts[1]), letters(parts[2]))
+  plain = link_of(kind, text_of(parts[0]), text_of(parts[1]), text_of(parts[2]))
   link = each(plain, unicode.upper(plain), unicode.nfd(plain))
   text = each("Vá a {link} sim ", "Vá a ({link}), sim ")
   message = filled(text + dots(71 - text.char_count()))

@@ -1,4 +1,5 @@
 import unicode
+import ./helpers { text_of }
 
 const values: Map<Text, Text> = Map.of_pairs([("name", "João"), ("código", "\{name}")])
 
@@ -98,14 +99,12 @@ test "a word is a link just if it has a letter, a dot, and two small letters or 
 // Short texts with spaces, signs, digits and separate accents in any place.
 type Typed = Char where it is 'Ã' | 's' | '2' | ' ' | '.' | '’' | '★' | '=' | '\u{303}'
 
-fn typed(chars: [Typed]) -> Text { chars.map(char => "{char}").join("") }
-
 test "marked text is a code where a placeholder would be a detail, and the message is the same" (
   before: List<Typed>,
   inside: List<Typed>,
   after: List<Typed>,
 ) {
-  (opening, marked, closing) = (typed(before), typed(inside), typed(after))
+  (opening, marked, closing) = (text_of(before), text_of(inside), text_of(after))
   source = "{opening}\{={marked}}{closing}"
   if marked.chars.all(char => char == ' ') {
     expect Template.parse(source) fails SyntaxError.empty_mark
@@ -158,9 +157,7 @@ test "a new template, once filled, is the old message with just its substitution
   rules: List<(Syntax, List<Syntax>)>,
   name: Text,
 ) {
-  substitutions = rules.map(((from, to)) => {
-    Substitution { from: "{from}", to: to.map(char => "{char}").join("") }
-  })
+  substitutions = rules.map(((from, to)) => { Substitution { from: "{from}", to: text_of(to) } })
 
   customer: Map<Text, Text> = Map.of_pairs([("name", name)])
   template = Template.parse(source_of(fragments))

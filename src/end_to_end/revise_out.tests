@@ -1,5 +1,6 @@
 // The file that the revise command writes for --out.
 import server/scenarios { CommandResult, main_host, read_file, run_command }
+import ../helpers { text_of }
 import ./tool {
   Inputs, expect_usage_error, options_for, printed, refused, revise_command, tiny_limits,
   with_monthly, with_tool, write_inputs,
@@ -135,10 +136,8 @@ type SignRules = List<(Sign, Signs)> where it.size <= 5
 
 fn quoted_cell(text: Str) -> Text { "\"{text.replace(`"`, `""`)}\"" }
 
-fn spelled(signs: [Sign]) -> Text { signs.map(sign => "{sign}").join("") }
-
 fn approved_rows(rules: [(Sign, Signs)]) -> List<Text> {
-  rules.map(((from, to)) => ",{quoted_cell("{from}")},{quoted_cell(spelled(to))}") + [",á,a"]
+  rules.map(((from, to)) => ",{quoted_cell("{from}")},{quoted_cell(text_of(to))}") + [",á,a"]
 }
 
 // The numbers of messages and of parts in the report's last line.
@@ -159,7 +158,7 @@ test "report gives the sums that revise counted, for the old file and for the wr
       templates: texts.map(
         text => "t,pt,{quoted_cell(text.map(fragment => fragment.typed).join(""))},"
       ),
-      samples: ["ana,,Ana", "other,,{quoted_cell(spelled(name))}"],
+      samples: ["ana,,Ana", "other,,{quoted_cell(text_of(name))}"],
       approved: approved_rows(rules),
     }
 

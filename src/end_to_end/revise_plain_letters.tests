@@ -96,7 +96,7 @@ type Glyphs = List<Glyph> where it.size <= 12
 // A blank one would be refused for a letter.
 type Replacement = List<Glyph> where it.size <= 3 and it.any(glyph => glyph is not :space)
 
-fn text_of(glyphs: [Glyph]) -> Text { glyphs.map(glyph => "{glyph.char}").join("") }
+fn spelled(glyphs: [Glyph]) -> Text { glyphs.map(glyph => "{glyph.char}").join("") }
 
 fn glyphs_of(text: Str) -> List<Glyph> {
   text.chars.map(char => Glyph.all.first_where(glyph => glyph.char == char) else panic("unknown"))
@@ -144,14 +144,14 @@ test "whenever plain letters would lower the sum, one line says so, whatever is 
   drawn: Glyphs,
   replacements: [Replacement; 7],
 ) with scenarios {
-  names = ["Ana", text_of(name)]
+  names = ["Ana", spelled(name)]
   everything = Glyph.all.filter(glyph => not glyph.shown.is_empty())
   approved = each(everything.filter(glyph => drawn.has(glyph)), everything)
   with_tool(() => {
     write_inputs(Inputs {
-      templates: ["t,pt,{text_of(before)} \{name}{text_of(after)}"],
+      templates: ["t,pt,{spelled(before)} \{name}{spelled(after)}"],
       samples: names.map(value => "s,,{value}"),
-      approved: approved.map(glyph => ",{glyph.char},{text_of(replacements[Int(glyph)])}"),
+      approved: approved.map(glyph => ",{glyph.char},{spelled(replacements[Int(glyph)])}"),
     })
 
     command =
