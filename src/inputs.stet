@@ -43,12 +43,22 @@ pub fn Entry.monthly(self) -> Size? {
   }
 }
 
-const template_columns: [Str] = ["template", "language", "text"]
+// The first row of a file, without the spaces around each name.
+pub data Headings { line: Size, names: List<Text>, separator: csv.Separator }
 
-pub fn templates(text: Str) -> List<Entry> {
-  rows(text, template_columns).map(row => {
+// This keeps the file's text, so that it can be written again.
+pub type TemplateFile {
+  pub readonly headings: Headings,
+  pub readonly entries: List<Entry>,
+  text: Text,
+}
+
+pub fn templates(text: Str) -> TemplateFile {
+  Sheet { headings, rows } = sheet(text, ["template", "language", "text"])
+  var entries = List<Entry>()
+  for row in take rows {
     template = Template.parse(row.cell("text")) catch e { fail row.error(e.message) }
-    Entry {
+    entries.push(Entry {
       line: row.line,
       row: row.number,
       name: row.cell("template"),
@@ -56,47 +66,39 @@ pub fn templates(text: Str) -> List<Entry> {
       template,
       monthly_cell: row.monthly_cell(),
       cells: row.cells,
-    }
-  })
+    })
+  }
+
+  TemplateFile { headings, entries, text }
 }
 
 fn is_monthly(column: Str) -> Bool { column.trim().equals_no_case_ascii("monthly") }
 
-// Refuses a file that `templates` has read, if it's unclear which column has the month's messages.
-// This is apart from the rest, because `report` ignores those columns.
-pub fn check_monthly_column(file: Str) {
-  reader = csv.named_reader(file, find_separator(file, template_columns)) catch _ {
-    panic("the file has been read already")
-  }
-
-  if reader.names.count(name => is_monthly(name)) > 1 {
-    fail BadInput { line: reader.line, reason: "there's more than one column named \"monthly\"" }
+// Refuses the file if it's unclear which column has the month's messages. This is apart from the
+// rest, because `report` ignores those columns.
+pub fn TemplateFile.check_monthly_column(self) {
+  if @headings.names.count(name => is_monthly(name)) > 1 {
+    fail BadInput { line: @headings.line, reason: "there's more than one column named \"monthly\"" }
   }
 }
 
-// Puts new texts in a file that `templates` has read, each by its entry's `row`. The rest of the
-// file is kept byte for byte.
-pub fn with_texts(file: Str, texts: Map<Size, Text>) -> Text {
-  separator = find_separator(file, template_columns)
-  {
-    column = csv.named_reader(file, separator).names.find_where(name => name.trim() == "text")
-      else panic("the column is required")
-
-    changes = texts.map((row, text) => csv.Change.set(row, column, text))
-    csv.with_changes(file, csv.Writer.for_programs(separator), changes)
-  } catch _ {
+// The file with new texts, each by its entry's `row`. The rest is kept byte for byte.
+pub fn TemplateFile.with_texts(self, texts: Map<Size, Text>) -> Text {
+  column = @headings.names.find("text") else panic("the column is required")
+  changes = texts.map((row, text) => csv.Change.set(row, column, text))
+  csv.with_changes(@text, csv.Writer.for_programs(@headings.separator), changes) catch _ {
     panic("the file has been read already")
   }
 }
 
 pub fn samples(text: Str) -> List<Sample> {
-  rows(text, ["sample", "language"]).map(row => {
+  sheet(text, ["sample", "language"]).rows.map(row => {
     Sample { line: row.line, name: row.cell("sample"), language: row.language(), values: row.cells }
   })
 }
 
 pub fn approvals(text: Str) -> List<Approval> {
-  rows(text, ["language", "from", "to"]).map(row => {
+  sheet(text, ["language", "from", "to"]).rows.map(row => {
     from = Pattern.of(row.cell("from")) else fail row.error("\"from\" is empty")
     to = row.cell("to")
     if is_unfinished(from, to) {
@@ -132,8 +134,10 @@ fn Row.monthly_cell(self) -> Str {
 
 fn Row.error(self, reason: Str) -> BadInput { BadInput { line: @line, reason } }
 
-fn rows(text: Str, required: [Str]) -> List<Row> {
-  read_rows(text, required) catch csv.ParseError(e) {
+type Sheet { headings: Headings, rows: List<Row> }
+
+fn sheet(text: Str, required: [Str]) -> Sheet {
+  read_sheet(text, required) catch csv.ParseError(e) {
     fail BadInput { line: e.line, reason: "{e.kind.message()}" }
   }
 }
@@ -153,8 +157,9 @@ fn count_missing(text: Str, separator: csv.Separator, required: [Str]) -> Int {
   required.count(column => not reader.row.any(name => name.trim() == column))
 }
 
-fn read_rows(text: Str, required: [Str]) -> List<Row> {
-  var reader = csv.named_reader(text, find_separator(text, required))
+fn read_sheet(text: Str, required: [Str]) -> Sheet {
+  separator = find_separator(text, required)
+  var reader = csv.named_reader(text, separator)
   reader.rename_columns(name => name.trim())
   for column in required {
     if not reader.names.has(column) {
@@ -162,13 +167,14 @@ fn read_rows(text: Str, required: [Str]) -> List<Row> {
     }
   }
 
-  var found = List<Row>()
+  headings = Headings { line: reader.line, names: reader.names, separator }
+  var rows = List<Row>()
   while reader.next() {
     if reader.row.all(cell => cell.is_empty()) { continue }
     var cells = Map<Text, Text>()
     for index, name in reader.names { cells[name] = reader.row[index] }
-    found.push(Row { line: reader.line, number: reader.row_number, cells })
+    rows.push(Row { line: reader.line, number: reader.row_number, cells })
   }
 
-  found
+  Sheet { headings, rows }
 }

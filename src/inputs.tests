@@ -1,8 +1,9 @@
 import ./helpers { text_of }
 
 test "templates are read by their columns' names" {
-  entries =
-    templates("text, language ,template,owner\n\"Olá,\n\{name} \", PT ,hello,Rui\n,,,\nHi,en,hi,\n")
+  entries = templates(
+    "text, language ,template,owner\n\"Olá,\n\{name} \", PT ,hello,Rui\n,,,\nHi,en,hi,\n"
+  ).entries
   expect entries.map(entry => "{entry.line} {entry.name} {entry.language}")
     == ["2 hello pt", "5 hi en"]
 
@@ -33,13 +34,13 @@ test "a file is read as it was written, whatever its separator and other heading
 }
 
 test "a sample suits its own language, or all if it has none" {
-  entry = templates("template,language,text\nhello,pt,Olá")[0]
+  entry = templates("template,language,text\nhello,pt,Olá").entries[0]
   expect samples("sample,language\na,\nb,PT\nc,en").map(sample => entry.is_in(sample.language))
     == [true, true, false]
 }
 
 test "a language is the same in any case, however its accents and spaces were typed" {
-  entry = templates("template,language,text\nhello,português,Olá")[0]
+  entry = templates("template,language,text\nhello,português,Olá").entries[0]
   typed = each("PORTUGUÊS", "Portugue\u{302}s", "português\u{a0}", "\u{a0}")
   expect entry.is_in(samples("sample,language\na,{typed}")[0].language)
   expect entry.is_in(approvals("language,from,to\n{typed},á,a")[0].language)
@@ -93,7 +94,7 @@ test "no row can blank a letter up to U+024F, and any other row is accepted" {
 }
 
 fn monthly_of(cell: Str) -> Int? {
-  templates("template,language,text,monthly\nhello,pt,Olá,\"{cell}\"")[0].monthly()
+  templates("template,language,text,monthly\nhello,pt,Olá,\"{cell}\"").entries[0].monthly()
 }
 
 test monthly_of {
@@ -112,13 +113,11 @@ test "a monthly count that isn't plain digits, or is over a billion, is refused"
 test "new texts go in their own cells, and every other byte of the file stays" {
   start = "\u{feff}\r\n\"note\"; text ;template;language\r\n\"a\nb\";"
   file = "{start}Olá;one;PT\r\n\r\n;;;\n007;\"Sá\";two;\n=1;já;three;pt"
-  rows_of = templates(file).map(entry => entry.row)
-  expect with_texts(file, Map()) == file
-  expect with_texts(file, Map.of_pairs([
-    (rows_of[0], "=Ola"),
-    (rows_of[1], "Sa"),
-    (rows_of[2], "j;\""),
-  ])) == "{start}=Ola;one;PT\r\n\r\n;;;\n007;\"Sa\";two;\n=1;\"j;\"\"\";three;pt"
+  rows_of = templates(file).entries.map(entry => entry.row)
+  expect templates(file).with_texts(Map()) == file
+  expect templates(file)
+      .with_texts(Map.of_pairs([(rows_of[0], "=Ola"), (rows_of[1], "Sa"), (rows_of[2], "j;\"")]))
+    == "{start}=Ola;one;PT\r\n\r\n;;;\n007;\"Sa\";two;\n=1;\"j;\"\"\";three;pt"
 }
 
 type CellChar = Char where it is 'a' | ' ' | ',' | ';' | '\t' | '|' | '"' | '\n' | '\r' | '\u{feff}'
@@ -132,10 +131,11 @@ test "a file with new texts reads back as the old one with just those texts" (
   file = each("", "\u{feff}\n") + writer.take_text()
 
   var texts = Map<Size, Text>()
-  for index, entry in templates(file) {
+  for index, entry in templates(file).entries {
     if drawn[index].1 is some(text) { texts[entry.row] = text_of(text) }
   }
 
-  expect templates(with_texts(file, texts)).map(entry => (entry.name, entry.template.source()))
+  written = templates(templates(file).with_texts(texts))
+  expect written.entries.map(entry => (entry.name, entry.template.source()))
     == drawn.map(((was, now)) => ("t{text_of(was)}", text_of(now else was)))
 }

@@ -5,7 +5,7 @@ import system
 import ./alphabet { Alphabet }
 import ./audit { audit, left_out }
 import ./display
-import ./inputs { Approval, BadInput, Entry, Sample }
+import ./inputs { Approval, BadInput, Sample, TemplateFile }
 import ./limits { Limit, Limits, Sizes }
 import ./packing { Carrier }
 import ./price { Price }
@@ -63,7 +63,7 @@ fn refusal(file: cli.File, error: BadInput) -> Refusal {
   Refusal { message: "{file}:{error.line}: {error.reason}" }
 }
 
-fn load<T: Owned>(file: cli.File, parse: fn(Str) -> List<T> fails BadInput) -> List<T> {
+fn load<T: Owned>(file: cli.File, parse: fn(Str) -> T fails BadInput) -> T {
   text = io.read_text(file.path())
   parse(text) catch e { fail refusal(file, e) }
 }
@@ -73,25 +73,18 @@ fn run_split(carrier: Carrier) -> Text {
   split_output.describe(carrier, message)
 }
 
-// `templates_text` is the file that the entries were read from.
-type Files {
-  templates_text: Text,
-  entries: List<Entry>,
-  samples: List<Sample>,
-  approvals: List<Approval>,
-}
+type Files { templates: TemplateFile, samples: List<Sample>, approvals: List<Approval> }
 
 fn Files.load(options: ReportOptions) -> Files {
-  templates_text = io.read_text(options.templates.path())
-  entries = inputs.templates(templates_text) catch e { fail refusal(options.templates, e) }
+  templates = load(options.templates, inputs.templates)
   samples = load(options.samples, inputs.samples)
   approvals = if options.approved is some(file) { load(file, inputs.approvals) } else { [] }
-  Files { templates_text, entries, samples, approvals }
+  Files { templates, samples, approvals }
 }
 
 fn run_report(carrier: Carrier, options: ReportOptions) -> Text {
   files = Files.load(options)
-  audits = files.entries.map(
+  audits = files.templates.entries.map(
     entry => audit(carrier, entry, files.samples, files.approvals)
   ) catch e {
     fail refusal(options.templates, e)
@@ -104,8 +97,8 @@ fn run_report(carrier: Carrier, options: ReportOptions) -> Text {
 
 fn run_revise(carrier: Carrier, options: ReportOptions, out: Path?) -> Text {
   files = Files.load(options)
-  inputs.check_monthly_column(files.templates_text) catch e { fail refusal(options.templates, e) }
-  revisions = files.entries.map(
+  files.templates.check_monthly_column() catch e { fail refusal(options.templates, e) }
+  revisions = files.templates.entries.map(
     entry => revise(carrier, entry, files.samples, files.approvals)
   ) catch e {
     fail refusal(options.templates, e)
@@ -119,11 +112,11 @@ fn run_revise(carrier: Carrier, options: ReportOptions, out: Path?) -> Text {
 
 fn Files.revised_text(self, revisions: [Revision]) -> Text {
   var texts = Map<Size, Text>()
-  for index, entry in @entries {
+  for index, entry in @templates.entries {
     if revisions[index].change is some(change) { texts[entry.row] = change.template.source() }
   }
 
-  inputs.with_texts(@templates_text, texts)
+  @templates.with_texts(texts)
 }
 
 fn write_new(path: Path, text: Str) {
@@ -139,7 +132,7 @@ fn write_new(path: Path, text: Str) {
 
 // Call this last, since a run that's refused gets no warning.
 fn warn_of_left_out(file: cli.File, files: Files) {
-  for language, found in left_out(files.entries, files.samples) {
+  for language, found in left_out(files.templates.entries, files.samples) {
     reason = "no template in {display.quoted(language)}, samples left out: {found.count}"
     Log.line("parts: {system.unquoted_line("{file}:{found.line}: {reason}")}")
   }

@@ -4,7 +4,7 @@ import ./inputs { BadInput }
 const samples = "sample,language,name\na,,Maria\nb,pt,Luisa\nc,pt,João\nd,pt,Sá\ne,fr,Zoë"
 
 fn revised(row: Str, approved: Str) -> Revision {
-  entry = inputs.templates("template,language,text,monthly\n{row}")[0]
+  entry = inputs.templates("template,language,text,monthly\n{row}").entries[0]
   approvals = inputs.approvals("language,from,to\n{approved}")
   revise(standard_carrier(), entry, inputs.samples(samples), approvals)
 }

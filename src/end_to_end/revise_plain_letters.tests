@@ -105,7 +105,8 @@ fn glyphs_of(text: Str) -> List<Glyph> {
 // The line that's due for the template that was written, by packing each sample's message.
 fn plain_letters_line(names: [Text], approved: [Glyph]) -> Text? {
   carrier = carrier_with(tiny_limits.basic, tiny_limits.unicode)
-  written = inputs.templates(read_file("new.csv") else panic("it wasn't written"))[0].template
+  file = inputs.templates(read_file("new.csv") else panic("it wasn't written"))
+  written = file.entries[0].template
   var saving = 0, forcing = List<Glyph>()
   for name in names {
     message = written.fill(Map.of_pairs([("name", name)]))
