@@ -13,7 +13,6 @@ pub data Entry {
   name: Text,
   language: Text,
   template: Template,
-  monthly_cell: Text,
   cells: Map<Text, Text>,
 }
 
@@ -29,18 +28,6 @@ pub fn Entry.is_in(self, language: Str) -> Bool { language.is_empty() or languag
 // lose the entry.
 pub fn Entry.would_be_skipped_with(self, template: Template) -> Bool {
   @cells.all((column, cell) => column == "text" or cell.is_empty()) and template.source().is_empty()
-}
-
-const max_monthly = 1_000_000_000
-
-// The messages sent in a month, or none if the file doesn't say. It's read here and not with the
-// rest of the row, because `report` ignores the column.
-pub fn Entry.monthly(self) -> Size? {
-  if @monthly_cell.is_empty() { return none }
-  @monthly_cell.parse_digits_max(10, max_monthly) else fail BadInput {
-    line: @line,
-    reason: "\"monthly\" must be only digits, and at most {max_monthly}",
-  }
 }
 
 // The first row of a file, without the spaces around each name.
@@ -64,22 +51,11 @@ pub fn templates(text: Str) -> TemplateFile {
       name: row.cell("template"),
       language: row.language(),
       template,
-      monthly_cell: row.monthly_cell(),
       cells: row.cells,
     })
   }
 
   TemplateFile { headings, entries, text }
-}
-
-fn is_monthly(column: Str) -> Bool { column.trim().equals_no_case_ascii("monthly") }
-
-// Refuses the file if it's unclear which column has the month's messages. This is apart from the
-// rest, because `report` ignores those columns.
-pub fn TemplateFile.check_monthly_column(self) {
-  if @headings.names.count(name => is_monthly(name)) > 1 {
-    fail BadInput { line: @headings.line, reason: "there's more than one column named \"monthly\"" }
-  }
 }
 
 // The file with new texts, each by its entry's `row`. The rest is kept byte for byte.
@@ -123,14 +99,6 @@ type Row { line: Size, number: Size, cells: Map<Text, Text> }
 fn Row.cell(self, column: Str) -> Str { @cells.get(column) else panic("the column is required") }
 
 fn Row.language(self) -> Text { unicode.name_key(@cell("language")) }
-
-fn Row.monthly_cell(self) -> Str {
-  for column, cell in @cells {
-    if is_monthly(column) { return cell }
-  }
-
-  ""
-}
 
 fn Row.error(self, reason: Str) -> BadInput { BadInput { line: @line, reason } }
 

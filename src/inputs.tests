@@ -93,23 +93,6 @@ test "no row can blank a letter up to U+024F, and any other row is accepted" {
   }
 }
 
-fn monthly_of(cell: Str) -> Int? {
-  templates("template,language,text,monthly\nhello,pt,Olá,\"{cell}\"").entries[0].monthly()
-}
-
-test monthly_of {
-  ""                          => none
-  "0"                         => 0
-  "1000000000"                => 1_000_000_000
-  "0000000000000000000000012" => 12
-}
-
-test "a monthly count that isn't plain digits, or is over a billion, is refused" {
-  cell = each("12.000", "12,000", "12 ", " ", "+1", "-0", "1e3", "1_0", "١٢", "1000000001")
-  expect monthly_of(cell) fails BadInput { line: 2, .. }
-  expect monthly_of("9".repeat(30)) fails BadInput { line: 2, .. }
-}
-
 test "new texts go in their own cells, and every other byte of the file stays" {
   start = "\u{feff}\r\n\"note\"; text ;template;language\r\n\"a\nb\";"
   file = "{start}Olá;one;PT\r\n\r\n;;;\n007;\"Sá\";two;\n=1;já;three;pt"

@@ -7,6 +7,7 @@ import ./audit { audit, left_out }
 import ./display
 import ./inputs { Approval, BadInput, Sample, TemplateFile }
 import ./limits { Limit, Limits, Sizes }
+import ./monthly_column { MonthlyColumn }
 import ./packing { Carrier }
 import ./price { Price }
 import ./report_output
@@ -97,10 +98,12 @@ fn run_report(carrier: Carrier, options: ReportOptions) -> Text {
 
 fn run_revise(carrier: Carrier, options: ReportOptions, out: Path?) -> Text {
   files = Files.load(options)
-  files.templates.check_monthly_column() catch e { fail refusal(options.templates, e) }
-  revisions = files.templates.entries.map(
-    entry => revise(carrier, entry, files.samples, files.approvals)
-  ) catch e {
+  revisions = {
+    monthly = MonthlyColumn.find(files.templates.headings)
+    files.templates.entries.map(
+      entry => revise(carrier, entry, monthly, files.samples, files.approvals)
+    )
+  } catch e {
     fail refusal(options.templates, e)
   }
 

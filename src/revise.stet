@@ -4,6 +4,7 @@ import ./audit { approved_for, covers, is_approved, message_for, samples_for }
 import ./choice { best_set }
 import ./inputs { Approval, Entry, Sample }
 import ./month { Month, Scale, is_rounded }
+import ./monthly_column { MonthlyColumn }
 import ./packing { Carrier }
 import ./plain_letters { PlainLetters }
 import ./reading { keeps_surroundings }
@@ -32,6 +33,7 @@ pub data Revision {
 pub fn revise(
   carrier: Carrier,
   entry: Entry,
+  monthly: MonthlyColumn,
   samples: [Sample],
   approvals: [Approval],
 ) -> Revision {
@@ -54,7 +56,7 @@ pub fn revise(
 
   // **A month's parts are the sum, scaled to the messages sent.**
   claim if succeeds {
-    result.month.sent == (entry.monthly() else suited_samples.size)
+    result.month.sent == (monthly.sent(entry) else suited_samples.size)
       and is_rounded(result.month.before, result.month.sent * old_sum, suited_samples.size)
       and is_rounded(
         result.month.after,
@@ -68,12 +70,12 @@ pub fn revise(
 
   // There's no other reason to refuse a template.
   claim if fails {
-    entry.monthly() fails _
+    monthly.sent(entry) fails _
       or suited_samples.is_empty()
       or any sample in suited_samples { entry.template.fill(sample.values) fails _ }
   }
 
-  monthly = entry.monthly()
+  sent = monthly.sent(entry)
   suited = samples_for(entry, samples)
   var audience = Audience.new(carrier)
   for sample in suited { audience.add(message_for(entry, sample)) }
@@ -82,7 +84,7 @@ pub fn revise(
   before = parts_of(carrier, entry.template, suited)
   change = choose_edit(audience, entry, approved, suited, before)
 
-  scale = Scale { sent: monthly else suited.size, samples: suited.size }
+  scale = Scale { sent: sent else suited.size, samples: suited.size }
   sum = change?.sum else before.sum()
   blank = (change?.template else entry.template).blank()
   Revision {

@@ -4,9 +4,10 @@ import ./inputs { BadInput }
 const samples = "sample,language,name\na,,Maria\nb,pt,Luisa\nc,pt,João\nd,pt,Sá\ne,fr,Zoë"
 
 fn revised(row: Str, approved: Str) -> Revision {
-  entry = inputs.templates("template,language,text,monthly\n{row}").entries[0]
+  file = inputs.templates("template,language,text,monthly\n{row}")
+  monthly = MonthlyColumn.find(file.headings)
   approvals = inputs.approvals("language,from,to\n{approved}")
-  revise(standard_carrier(), entry, inputs.samples(samples), approvals)
+  revise(standard_carrier(), file.entries[0], monthly, inputs.samples(samples), approvals)
 }
 
 test "an edit counts the samples that suit the template by their change in parts" {
