@@ -1,4 +1,5 @@
 // What each character costs to send.
+import ./characters { clings }
 import ./legacy { Legacy }
 
 pub type Class = basic | extension | outside
@@ -64,6 +65,21 @@ pub fn Alphabet.units(self, encoding: Encoding, text: Str) -> Int {
 
   proof unicode_widths_add_up(self, text)
   text.char_list().sum(char => @width(encoding, char))
+}
+
+// Puts a letter of one unit in place of each character of these classes, to show what they cost. A
+// separate accent needs no letter of its own.
+pub fn Alphabet.with_plain_letters(self, text: Str, replaced: [Class]) -> Text {
+  var plain = ""
+  for char in text.chars {
+    if not replaced.has(@class(char)) {
+      plain.push_char(char)
+    } else if not clings(char) {
+      plain.push('a')
+    }
+  }
+
+  plain
 }
 
 proof fn unicode_widths_add_up(alphabet: Alphabet, text: Str) {

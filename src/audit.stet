@@ -1,10 +1,11 @@
-// Fills each template with each sample that suits it, and measures the messages.
+// Fills each template with each sample that suits it, and measures the messages for `report`.
 import ./alphabet { Encoding }
 import ./causes { Cause }
-import ./inputs { Approval, BadInput, Entry, Sample }
+import ./inputs { Approval, Entry, Sample }
 import ./legacy { Legacy }
 import ./message { Message }
 import ./packing { Carrier }
+import ./pairing { approved_for, covers, is_approved, message_for, samples_for }
 import ./substitution { Substitution }
 import ./suggestion { Suggestion, suggest }
 
@@ -59,74 +60,11 @@ pub fn audit(carrier: Carrier, entry: Entry, samples: [Sample], approvals: [Appr
   Audit { template: entry.name, language: entry.language, findings }
 }
 
-pub fn samples_for(entry: Entry, samples: [Sample]) -> List<Sample> {
-  suited = samples.filter(sample => entry.is_in(sample.language))
-
-  // Otherwise the template would seem to cost nothing.
-  if suited.is_empty() {
-    fail BadInput { line: entry.line, reason: "no sample suits the language \"{entry.language}\"" }
-  }
-
-  suited
-}
-
-pub fn message_for(entry: Entry, sample: Sample) -> Message {
-  entry.template.fill(sample.values) catch missing {
-    fail BadInput { line: entry.line, reason: "the samples have no column for \{{missing.name}}" }
-  }
-}
-
-// The samples of one language that suit no template. `line` is that of the first.
-pub data LeftOut { line: Size, count: Int }
-
-// The languages come in the order of their first samples.
-pub fn left_out(entries: [Entry], samples: [Sample]) -> Map<Text, LeftOut> {
-  // **If there's a template, each sample either suits one or has its language listed.**
-  claim every sample in samples {
-    if not entries.is_empty() {
-      result.has(sample.language)
-        != any entry in entries { covers(sample.language, entry.language) }
-    }
-  }
-
-  claim every language, found in result {
-    language != "" and found.count == samples.count(sample => sample.language == language)
-  }
-
-  with_template = Set.of(entries.map(entry => entry.language))
-  var by_language = Map<Text, LeftOut>()
-  for index, sample in samples {
-    invariant every language: Text {
-      (by_language.get(language)?.count else 0)
-        == if language == "" or with_template.has(language) {
-          0
-        } else {
-          samples[..index].count(each => each.language == language)
-        }
-    }
-
-    if sample.language.is_empty() or with_template.has(sample.language) { continue }
-    by_language.get_or_insert(sample.language, LeftOut { line: sample.line, count: 0 }).count += 1
-  }
-
-  by_language
-}
-
-pub spec fn covers(language: Str, template_language: Str) -> Bool {
-  language == "" or language == template_language
-}
-
 spec fn uses_only_approved(approvals: [Approval], language: Str, finding: Finding) -> Bool {
   if finding.suggestion is some(suggestion) {
     every used in suggestion.substitutions { is_approved(approvals, language, used) }
   } else {
     true
-  }
-}
-
-pub spec fn is_approved(approvals: [Approval], language: Str, substitution: Substitution) -> Bool {
-  any approval in approvals {
-    approval.substitution == substitution and covers(approval.language, language)
   }
 }
 
@@ -143,17 +81,6 @@ spec fn is_finding(
     and finding.units == carrier.alphabet.units(packed.encoding, message.text())
     and finding.parts == packed.parts.size
     and finding.suggestion == suggest(carrier, approved, message)
-}
-
-pub fn approved_for(entry: Entry, approvals: [Approval]) -> List<Substitution> {
-  claim every substitution in result { is_approved(approvals, entry.language, substitution) }
-  claim every approval in approvals {
-    if covers(approval.language, entry.language) { result.has(approval.substitution) }
-  }
-
-  approvals
-    .filter(approval => entry.is_in(approval.language))
-    .map(approval => approval.substitution)
 }
 
 fn measure(carrier: Carrier, approved: [Substitution], sample: Str, message: Message) -> Finding {

@@ -1,6 +1,5 @@
 // Explains a message's extra parts, by packing it again without each thing that might be to blame.
-import ./alphabet { Alphabet, Class }
-import ./characters { clings }
+import ./alphabet { Class }
 import ./display
 import ./message { Message, Origin }
 import ./packing { Carrier }
@@ -39,21 +38,7 @@ fn costly_characters(carrier: Carrier, message: Message) -> Cause? {
 }
 
 fn parts_with_plain_letters(carrier: Carrier, text: Str, replaced: [Class]) -> Size {
-  carrier.count_parts(with_plain_letters(carrier.alphabet, text, replaced))
-}
-
-// A separate accent needs no letter of its own.
-pub fn with_plain_letters(alphabet: Alphabet, text: Str, replaced: [Class]) -> Text {
-  var plain = ""
-  for char in text.chars {
-    if not replaced.has(alphabet.class(char)) {
-      plain.push_char(char)
-    } else if not clings(char) {
-      plain.push('a')
-    }
-  }
-
-  plain
+  carrier.count_parts(carrier.alphabet.with_plain_letters(text, replaced))
 }
 
 // This keeps the message's encoding, so that a short name with one accent isn't called long.

@@ -3,12 +3,13 @@ import cli
 import io
 import system
 import ./alphabet { Alphabet }
-import ./audit { audit, left_out }
+import ./audit { audit }
 import ./display
 import ./inputs { Approval, BadInput, Sample, TemplateFile }
 import ./limits { Limit, Limits, Sizes }
 import ./monthly_column { MonthlyColumn }
 import ./packing { Carrier }
+import ./pairing { left_out }
 import ./price { Price }
 import ./report_output
 import ./revise { Revision, revise }

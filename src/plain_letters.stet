@@ -1,7 +1,6 @@
 // What plain letters would save beyond a template's edit, and why the edit doesn't save that too.
 import ./alphabet { Alphabet }
 import ./audience { Audience }
-import ./causes { with_plain_letters }
 import ./message { Message, Piece }
 import ./month { Scale }
 import ./substitution { Substitution }
@@ -55,7 +54,7 @@ fn forcing_unicode(alphabet: Alphabet, message: Message) -> List<Char> {
 fn with_plain_wording(alphabet: Alphabet, message: Message) -> Message {
   pieces = message.pieces.map(piece => {
     if piece.origin is not :wording { return piece }
-    Piece { origin: :wording, text: with_plain_letters(alphabet, piece.text, [:outside]) }
+    Piece { origin: :wording, text: alphabet.with_plain_letters(piece.text, [:outside]) }
   })
 
   Message { pieces }

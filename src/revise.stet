@@ -1,11 +1,11 @@
 // Revises one template for all of its samples, and works out what that saves in a month.
 import ./audience { Audience }
-import ./audit { approved_for, covers, is_approved, message_for, samples_for }
 import ./choice { best_set }
 import ./inputs { Approval, Entry, Sample }
 import ./month { Month, Scale, is_rounded }
 import ./monthly_column { MonthlyColumn }
 import ./packing { Carrier }
+import ./pairing { approved_for, covers, is_approved, message_for, samples_for }
 import ./plain_letters { PlainLetters }
 import ./reading { keeps_surroundings }
 import ./substitution { Substitution }
