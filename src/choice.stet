@@ -1,10 +1,14 @@
-// Chooses one set of substitutions for all of a template's customers.
+// Chooses one set of substitutions for all of a template's customers, for `revise`.
+//
+// The search in suggestion.stet can't do that, since the best set for one message may make another
+// dearer, and its floor is for one message. This one runs only once for each template, so it can
+// afford to try every set of a few substitutions, and to break ties by their rows.
 import ./alphabet { Encoding }
 import ./audience { Audience }
 import ./message { Message }
+import ./plans { helpful }
 import ./reading { keeps_surroundings, reads_the_same }
 import ./substitution { Substitution, apply, matches_in }
-import ./suggestion { helpful }
 
 // Every set is tried if there are no more substitutions than this.
 const max_tried_in_full = 10
@@ -30,7 +34,9 @@ pub fn best_set(
   search.substitutions(best.rows)
 }
 
-// Leaves out repeats, those that match nowhere, and those that would harm a name or a code.
+// Leaves out repeats, those that match nowhere, and those that would harm a name or a code. How
+// many are left decides whether every set is tried, so this goes by `matches_in`. With `occurs_in`,
+// a word that's only found inside longer ones would count too.
 fn usable(approved: [Substitution], blank: Message) -> List<Substitution> {
   claim every substitution in result { approved.has(substitution) }
 

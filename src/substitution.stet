@@ -7,6 +7,10 @@ import ./word_ends { can_end_before, can_start_after }
 pub type Pattern = Text where not it.is_empty()
 pub data Substitution { from: Pattern, to: Text }
 
+pub spec fn approved_only(approved: [Substitution], used: [Substitution]) -> Bool {
+  every substitution in used { approved.has(substitution) }
+}
+
 // A piece of wording. Unless it's the first or the last, a word may go on into the name or the code
 // that's beside it. That may be empty for one customer and not the next, so its text doesn't count.
 pub data Wording { text: Str, is_first: Bool, is_last: Bool }

@@ -1,10 +1,15 @@
-// Looks for approved substitutions that would save a part.
-import ./alphabet { Alphabet, Encoding }
+// Looks for approved substitutions that would save a part in one message, for `report`.
+//
+// This runs for every sample of every template, so it skips the sets that have no hope, by a floor
+// on the message's parts. `revise` has to weigh all of a template's samples at once, and has its
+// own search in choice.stet.
+import ./alphabet { Encoding }
 import ./best_case { Sets, might_beat }
 import ./message { Message }
 import ./packing { Carrier }
+import ./plans { helpful }
 import ./reading { keeps_surroundings, reads_the_same }
-import ./substitution { Substitution, apply, keeps_details, occurs_in }
+import ./substitution { Substitution, apply, approved_only, keeps_details, occurs_in }
 
 // `message` and `parts` are what the substitutions lead to.
 pub data Suggestion { substitutions: List<Substitution>, message: Message, parts: Size }
@@ -43,6 +48,8 @@ pub fn suggest(carrier: Carrier, approved: [Substitution], message: Message) -> 
         or any saving in savings { is_no_better(carrier, message, approved[i], saving.parts) }
     }
 
+    // This only saves time, so the quick test will do, and not `matches_in`. It's also the one for
+    // which `apply` is proved to change nothing.
     if not occurs_in(substitution, message) { continue }
     alone = try_out(carrier, [substitution], message) else continue
     harmless.push_unique(substitution)
@@ -125,10 +132,6 @@ spec fn is_no_better(
   if try_out(carrier, [substitution], message) is some(alone) { alone.parts >= parts } else { true }
 }
 
-spec fn approved_only(approved: [Substitution], used: [Substitution]) -> Bool {
-  every substitution in used { approved.has(substitution) }
-}
-
 // The substitutions that are listed are the ones that give the suggestion's message and parts,
 // and that message still has every name and code, with nothing joined to them.
 spec fn is_measured(carrier: Carrier, original: Message, suggestion: Suggestion) -> Bool {
@@ -152,29 +155,6 @@ fn try_out(
   message = apply(substitutions, original)
   if not reads_the_same(original, message) { return none }
   Suggestion { substitutions, parts: carrier.count_parts(message.text()), message }
-}
-
-// The shortest replacements come first, so they win if a pattern has several.
-pub fn helpful(
-  alphabet: Alphabet,
-  target: Encoding,
-  approved: [Substitution],
-) -> List<Substitution> {
-  claim approved_only(approved, result)
-
-  approved
-    .filter(substitution => helps(alphabet, target, substitution))
-    .sorted_by(substitution => alphabet.units(target, substitution.to))
-}
-
-// A replacement of the same length can help too, as two letters can be split where a € can't.
-fn helps(alphabet: Alphabet, target: Encoding, substitution: Substitution) -> Bool {
-  if target is :basic {
-    if alphabet.encoding(substitution.to) is :unicode { return false }
-    if alphabet.encoding(substitution.from) is :unicode { return true }
-  }
-
-  alphabet.units(target, substitution.to) <= alphabet.units(target, substitution.from)
 }
 
 // Drops substitutions until each one that's left is needed for the saving.

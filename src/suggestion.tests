@@ -235,7 +235,7 @@ test "the best set is found among many substitutions that make no difference" (
   words: OrdinaryWords,
   place: Size,
 ) {
-  alphabet = Alphabet.load()
+  alphabet = alphabet.Alphabet.load()
   capitals = "BCDFGHKLNPQRVWYZ"
   message = filled("{spaced(words)} {capitals}" + dots(100))
   offered =
