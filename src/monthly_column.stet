@@ -4,8 +4,8 @@ import ./inputs { BadInput, Entry, Headings }
 
 const max_monthly = 1_000_000_000
 
-// `heading` is as the file spells it, or none if there's no such column.
-pub type MonthlyColumn { heading: Text? }
+// `heading` is in the file's own capitals, if the file has the column.
+pub type MonthlyColumn { heading: Text }
 
 pub fn MonthlyColumn.find(headings: Headings) -> MonthlyColumn {
   found = headings.names.filter(name => name.equals_no_case_ascii("monthly"))
@@ -13,12 +13,12 @@ pub fn MonthlyColumn.find(headings: Headings) -> MonthlyColumn {
     fail BadInput { line: headings.line, reason: "there's more than one column named \"monthly\"" }
   }
 
-  MonthlyColumn { heading: found.first() }
+  MonthlyColumn { heading: found.first() else "monthly" }
 }
 
-// Returns none if the file doesn't say.
+// Returns none if there's no such column, or the cell is empty.
 pub fn MonthlyColumn.sent(self, entry: Entry) -> Size? {
-  cell = entry.cells.get(try @heading) else panic("a row has a cell for each heading")
+  cell = try entry.cells.get(@heading)
   if cell.is_empty() { return none }
   cell.parse_digits_max(10, max_monthly) else fail BadInput {
     line: entry.line,

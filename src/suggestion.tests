@@ -1,4 +1,5 @@
 import unicode
+import ./alphabet { Alphabet }
 import ./helpers {
   SmallLimit, carrier_with, dots, filled, listed, small_carrier, standard_carrier, substitutions_of,
   text_of,
@@ -235,7 +236,7 @@ test "the best set is found among many substitutions that make no difference" (
   words: OrdinaryWords,
   place: Size,
 ) {
-  alphabet = alphabet.Alphabet.load()
+  alphabet = Alphabet.load()
   capitals = "BCDFGHKLNPQRVWYZ"
   message = filled("{spaced(words)} {capitals}" + dots(100))
   offered =
