@@ -27,11 +27,20 @@ pub type Source = letter | space | phrase(start: u8, words: Span)
 pub type Rules = List<(Source, Replacement)> where it.size <= 6
 pub type Words = List<Word> where 1 <= it.size <= 10
 
-// The same with only wording, and no name, code or comma.
-pub type OrdinaryWord = Word where it is :ate | :ja | :sim | :euros
-pub type OrdinarySource = Source where it is not :space
-pub type OrdinaryRules = List<(OrdinarySource, Replacement)> where it.size <= 6
-pub type OrdinaryWords = List<OrdinaryWord> where 1 <= it.size <= 10
+// For words that have no comma among them.
+pub type WordSource = Source where it is not :space
+pub type WordRules = List<(WordSource, Replacement)> where it.size <= 6
+
+// Puts a word in place of each comma, name and code. Narrowing Word by a `where` is shorter, but
+// the tests then found a planted bug half as often.
+pub fn only_wording(words: [Word]) -> List<Word> {
+  words.map(word => match word {
+    :comma => Word.ate
+    :name => :ja
+    :code => :sim
+    :ate | :ja | :sim | :euros => word
+  })
+}
 
 pub fn spaced(words: [Word]) -> Text { words.map(word => word.text).join(" ") }
 

@@ -5,7 +5,7 @@ import ./helpers {
   text_of,
 }
 import ./limits { Sizes }
-import ./phrases { OrdinaryRules, OrdinaryWords, cut_from, spaced }
+import ./phrases { WordRules, Words, cut_from, only_wording, spaced }
 
 const approved: List<(Text, Text)> = [
   ("á", "a"),
@@ -200,13 +200,14 @@ fn subsets(substitutions: [Substitution]) -> List<List<Substitution>> {
 }
 
 test "no set of letters, words and phrases saves more, whatever the limits" (
-  rules: OrdinaryRules,
-  words: OrdinaryWords,
+  rules: WordRules,
+  drawn: Words,
   name: Letter,
   basic: SmallLimit,
   unicode_limit: SmallLimit,
 ) {
   carrier = small_carrier(basic, unicode_limit)
+  words = only_wording(drawn)
   offered = rules.map(((from, to)) => cut_from(words, from, to))
   message = filled(spaced(words) + ` {name}`, name.text)
   original_parts = carrier.count_parts(message.text())
@@ -232,11 +233,12 @@ test "no set of letters, words and phrases saves more, whatever the limits" (
 
 // The limit is just what the best set needs, so no lesser set will do.
 test "the best set is found among many substitutions that make no difference" (
-  rules: OrdinaryRules,
-  words: OrdinaryWords,
+  rules: WordRules,
+  drawn: Words,
   place: Size,
 ) {
   alphabet = Alphabet.load()
+  words = only_wording(drawn)
   capitals = "BCDFGHKLNPQRVWYZ"
   message = filled("{spaced(words)} {capitals}" + dots(100))
   offered =
